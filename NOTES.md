@@ -1,0 +1,18 @@
+# Notes
+
+## Open questions about the spec
+- **Do two sources count the same people?** The spec speaks of each source's own total, so they're
+  taken to count different records. One source's counts never narrow another's bounds.
+- **What if the sources cover different ranges?** Dropping the part that only some of them cover
+  would change a total, so the common brackets span them all. A source has no records outside its
+  own range, so it counts 0 there, which says nothing about the population that it was drawn from.
+- **Is a gap an error?** Yes, as an overlap is: it may be a row that was lost. A row with a count of
+  0 says that the range is really empty.
+
+## Rules that must always hold
+1. Brackets with a gap or an overlap are never accepted, and sound ones are never refused.
+2. Recoding never loses or invents a record: each source's total stays exactly what it was.
+3. A record only goes into a bracket that holds the whole of its own. It's never placed by a guess.
+4. Every source fits the common brackets, and they're as fine as that allows.
+5. An open-ended bracket stays open.
+6. The true count is never outside the reported bounds, and each bound could really be the count.
