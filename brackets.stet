@@ -2,6 +2,8 @@
 
 pub module
 
+part parts/scheme
+
 must only panic explicitly
 
 // A range of whole numbers that includes both of its ends, such as ages 18 to 24.

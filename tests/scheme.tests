@@ -1,0 +1,54 @@
+import brackets { BadScheme, Bracket, Fault, Scheme }
+import ./helpers { Shape, between, bracket_of, members, numbers }
+
+fn faults_of(brackets: [Bracket]) -> List<Fault> {
+  _ = Scheme.new(brackets) catch e { return e.faults }
+  []
+}
+
+test "brackets are put in order" {
+  scheme = Scheme.new([Bracket.at_least(35), between(18, 24), between(25, 34)])
+  expect scheme.brackets == [between(18, 24), between(25, 34), Bracket.at_least(35)]
+  expect scheme.span() == Bracket.at_least(18)
+}
+
+test "a scheme needs a bracket" { expect faults_of([]) == [:no_brackets] }
+
+test "gaps and overlaps are all reported at once" {
+  faults = faults_of([between(30, 40), between(18, 24), Bracket.at_least(40)])
+  expect faults == [:gap(between(25, 29)), :overlap(between(30, 40), Bracket.at_least(40))]
+  expect "{BadScheme { faults }}" == "no bracket covers 25 to 29; 30 to 40 overlaps 40 and over"
+}
+
+test "a repeated bracket is an overlap" {
+  expect faults_of([between(1, 5), between(1, 5)]) == [:overlap(between(1, 5), between(1, 5))]
+}
+
+test "there's no gap between two brackets that a wider one covers" {
+  wide = between(0, 99)
+  expect faults_of([wide, between(10, 19), between(50, 59)])
+    == [:overlap(wide, between(10, 19)), :overlap(wide, between(50, 59))]
+}
+
+test "the ends of Int's range don't overflow" {
+  lowest = Bracket.exactly(Int.min_value())
+  highest = Bracket.exactly(Int.max_value())
+  expect faults_of([highest, lowest]) == [:gap(between(Int.min_value() + 1, Int.max_value() - 1))]
+  expect faults_of([highest, highest]) == [:overlap(highest, highest)]
+}
+
+test "the faults name exactly the numbers that are missing or repeated" (shapes: List<Shape>) {
+  brackets = shapes.map(bracket_of)
+  faults = faults_of(brackets)
+  held = brackets.flat_map(members)
+  expect faults.has(:no_brackets) == brackets.is_empty()
+
+  for number in numbers {
+    is_missing = not held.has(number) and held.any(n => n < number) and held.any(n => n > number)
+    expect is_missing == faults.any(fault => fault is :gap(gap) and gap.has(number))
+
+    is_repeated = held.count(n => n == number) > 1
+    expect is_repeated
+      == faults.any(fault => fault is :overlap(a, b) and a.has(number) and b.has(number))
+  }
+}
