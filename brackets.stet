@@ -2,7 +2,7 @@
 
 pub module
 
-part parts/scheme
+part parts/scheme, parts/records
 
 must only panic explicitly
 
@@ -104,6 +104,14 @@ pub fn Bracket.overlaps(self, other: Bracket) -> Bool {
   prove @has(@first) and other.has(other.first)
 
   @first <= other.last and other.first <= @last
+}
+
+// Whether the bracket has numbers on both sides of a boundary. A boundary is named by the number
+// just above it, so the one between "18 to 24" and "25 to 34" is 25.
+pub fn Bracket.straddles(self, boundary: Int) -> Bool {
+  claim result == (boundary > Int.min_value() and @has(boundary - 1) and @has(boundary))
+
+  @first < boundary <= @last
 }
 
 Bracket is Shown {

@@ -1,5 +1,5 @@
 // Small brackets for generated tests, and a model that knows a bracket only as a set of numbers.
-import brackets { Bracket }
+import brackets { Bracket, Scheme }
 
 // Closed ends are drawn from so few numbers that brackets often meet, overlap and repeat.
 pub type End = Int where 0 <= it <= 7
@@ -23,3 +23,24 @@ pub fn between(low: Int, high: Int) -> Bracket {
 }
 
 pub fn members(bracket: Bracket) -> List<Int> { numbers.filter(number => bracket.has(number)) }
+
+pub fn is_within(inner: Bracket, outer: Bracket) -> Bool {
+  members(inner).all(number => outer.has(number))
+}
+
+// Describes a sound scheme, as a span and the places where it's cut.
+pub data Layout { span: Shape, cuts: List<End> }
+
+pub fn scheme_of(layout: Layout) -> Scheme {
+  span = bracket_of(layout.span)
+  var brackets = List<Bracket>(), low = span.low() else Int.min_value()
+  for cut in layout.cuts.sorted() {
+    if low < cut and span.has(cut) {
+      brackets.push(between(low, cut - 1))
+      low = cut
+    }
+  }
+
+  brackets.push(between(low, span.high() else Int.max_value()))
+  Scheme.new(brackets) catch e { panic("a sound scheme was refused: {e}") }
+}
