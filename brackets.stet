@@ -2,7 +2,7 @@
 
 pub module
 
-part parts/scheme, parts/records
+part parts/scheme, parts/records, parts/source
 
 must only panic explicitly
 

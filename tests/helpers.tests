@@ -1,5 +1,5 @@
 // Small brackets for generated tests, and a model that knows a bracket only as a set of numbers.
-import brackets { Bracket, Scheme }
+import brackets { Bracket, Row, Scheme, Source }
 
 // Closed ends are drawn from so few numbers that brackets often meet, overlap and repeat.
 pub type End = Int where 0 <= it <= 7
@@ -43,4 +43,19 @@ pub fn scheme_of(layout: Layout) -> Scheme {
 
   brackets.push(between(low, span.high() else Int.max_value()))
   Scheme.new(brackets) catch e { panic("a sound scheme was refused: {e}") }
+}
+
+pub fn row(low: Int, high: Int, count: Int) -> Row { Row { bracket: between(low, high), count } }
+
+pub fn counts_of(source: Source) -> List<Int> { source.rows.map(each => each.count) }
+
+pub type SmallCount = Int where 0 <= it <= 2
+
+// Describes a sound source. It has a count for each of the most brackets that a Layout can have.
+pub data Table { layout: Layout, counts: [SmallCount; 9] }
+
+pub fn source_of(sample: Table) -> Source {
+  brackets = scheme_of(sample.layout).brackets
+  rows = List.filled_by(brackets.size, i => Row { bracket: brackets[i], count: sample.counts[i] })
+  Source.new(rows) catch e { panic("a sound source was refused: {e}") }
 }

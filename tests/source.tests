@@ -1,0 +1,70 @@
+import brackets { BadCount, BadScheme, Bracket, Misfit, RecordMisfit, Row, Scheme, Source }
+import ./helpers { Layout, Table, between, counts_of, is_within, row, scheme_of, source_of }
+
+test "rows are put in order, and keep their counts" {
+  source = Source.new([row(25, 34, 60), row(18, 24, 40)])
+  expect source.rows == [row(18, 24, 40), row(25, 34, 60)]
+  expect source.total == 100
+  expect source.scheme().brackets == [between(18, 24), between(25, 34)]
+}
+
+test "a source with a gap, an overlap or no rows is refused" {
+  expect Source.new([row(18, 24, 1), row(26, 34, 1)]) fails BadScheme { faults: [:gap(_)] }
+  expect Source.new([row(18, 25, 1), row(25, 34, 1)]) fails BadScheme { faults: [:overlap(_, _)] }
+  expect Source.new([]) fails BadScheme { faults: [:no_brackets] }
+}
+
+test "a negative count is refused" {
+  expect Source.new([row(18, 24, 5), row(25, 34, -1)]) fails BadCount.negative(_)
+  expect "{BadCount.negative(row(25, 34, -1))}" == "the count for 25 to 34 is negative: -1"
+}
+
+test "a total may be as large as an Int, and no larger" {
+  largest = Source.new([row(0, 0, Int.max_value() - 1), row(1, 1, 1)])
+  expect counts_of(largest.recode(Scheme.new([between(0, 1)]))) == [Int.max_value()]
+  expect Source.new([row(0, 0, Int.max_value()), row(1, 1, 1)]) fails BadCount.total_too_large
+}
+
+test "counts are added up into wider brackets" {
+  source = Source.new([row(18, 24, 40), row(25, 34, 60), row(35, 44, 7)])
+  scheme = Scheme.new([Bracket.at_most(17), between(18, 34), Bracket.at_least(35)])
+  expect counts_of(source.recode(scheme)) == [0, 100, 7]
+}
+
+test "a row is neither split nor dropped, unless it's empty" {
+  scheme = Scheme.new([between(18, 29), between(30, 34)])
+  expect Source.new([row(18, 24, 40), row(25, 34, 1)]).recode(scheme) fails Misfit.straddles(_, 30)
+  expect Source.new([row(30, 34, 40), row(35, 44, 1)]).recode(scheme) fails Misfit.outside(_)
+
+  sparse = Source.new([row(18, 24, 40), row(25, 34, 0), row(35, 44, 0)])
+  expect counts_of(sparse.recode(scheme)) == [40, 0]
+}
+
+test "records are tallied, and one that straddles a boundary is named" {
+  scheme = Scheme.new([between(18, 29), Bracket.at_least(30)])
+  records = [Bracket.exactly(29), between(18, 24), Bracket.at_least(65)]
+  expect counts_of(Source.tally(scheme, records)) == [2, 1]
+  expect counts_of(Source.tally(scheme, [])) == [0, 0]
+  expect Source.tally(scheme, [between(18, 24), between(25, 34)]) fails RecordMisfit {
+    index: 1,
+    ..,
+  }
+}
+
+test "recoding counts and tallying records both match the model" (sample: Table, layout: Layout) {
+  source = source_of(sample)
+  scheme = scheme_of(layout)
+  records = source.rows.flat_map(each => List.filled(each.count, each.bracket))
+  expected = scheme.brackets.map(bracket => Row {
+    bracket,
+    count: records.count(record => is_within(record, bracket)),
+  })
+
+  if expected.sum(each => each.count) == records.size {
+    expect source.recode(scheme).rows == expected
+    expect Source.tally(scheme, records) == source.recode(scheme)
+  } else {
+    expect source.recode(scheme) fails _
+    expect Source.tally(scheme, records) fails _
+  }
+}
