@@ -2,7 +2,7 @@
 
 pub module
 
-part parts/scheme, parts/records, parts/source
+part parts/scheme, parts/records, parts/source, parts/common
 
 must only panic explicitly
 

@@ -1,0 +1,97 @@
+// Finds the finest brackets that several sources can all be recoded into.
+
+part of brackets
+
+// The common brackets, and each source recoded into them, in the order that they were given.
+pub data Harmonized { scheme: Scheme, sources: List<Source> }
+
+// Recodes every source into the common brackets. It fails only if there are no sources.
+pub fn harmonize(sources: [Source]) -> Harmonized fails BadScheme {
+  claim fails == sources.is_empty()
+  claim if succeeds { result.scheme.is_finest_for(brackets_of(sources)) }
+  claim if succeeds { result.sources.size == sources.size }
+  claim if succeeds {
+    every i, source in sources { result.sources[i].is_recoding(source, result.scheme) }
+  }
+
+  scheme = Scheme.finest_for(sources.flat_map(source => source.rows.map(row => row.bracket)))
+  var recoded = List<Source>()
+  for source in sources {
+    recoded.push(source.recode(scheme) catch _ { never })
+  }
+
+  Harmonized { scheme, sources: recoded }
+}
+
+// Returns the finest scheme that can hold each of the brackets, which may come from any number of
+// schemes or records, in any order. A range between them that none of them covers gets a bracket of
+// its own. It fails only if there are no brackets.
+pub fn Scheme.finest_for(brackets: [Bracket]) -> Scheme fails BadScheme {
+  claim fails == brackets.is_empty()
+  claim if succeeds { result.is_finest_for(brackets) }
+
+  if brackets.is_empty() { fail BadScheme { faults: [:no_brackets] } }
+  merge_overlaps(brackets.sorted_by(bracket => bracket.first))
+}
+
+// Two brackets that overlap have to end up in the same common bracket, and no others do.
+fn merge_overlaps(sorted: [Bracket]) -> Scheme {
+  proved require sorted.size > 0 and is_ascending(sorted)
+  claim result.is_finest_for(sorted)
+
+  var merged: List<Bracket> = [sorted[0]]
+  for at in 1..sorted.size {
+    invariant is_unbroken(merged)
+    invariant merged[merged.size - 1].first <= sorted[at - 1].first
+    invariant every bracket in sorted[..at] {
+      any common in merged { common.contains(bracket) }
+    }
+
+    invariant every common in merged { is_indivisible(common, sorted) or is_unused(common, sorted) }
+    invariant is_indivisible(merged[merged.size - 1], sorted)
+    invariant merged[0].first == sorted[0].first
+    invariant any bracket in sorted { bracket.last == merged[merged.size - 1].last }
+
+    next = sorted[at]
+    top = merged[merged.size - 1]
+    if next.first > top.last {
+      if top.last + 1 < next.first {
+        merged.push(Bracket { first: top.last + 1, last: next.first - 1 })
+      }
+
+      merged.push(next)
+    } else if next.last > top.last {
+      merged[merged.size - 1] = Bracket { first: top.first, last: next.last }
+    }
+  }
+
+  Scheme { brackets: merged }
+}
+
+// The scheme holds each of the brackets, reaches no further than they do, and has no bracket in use
+// that could be cut in two.
+pub spec fn Scheme.is_finest_for(self, brackets: [Bracket]) -> Bool {
+  (every bracket in brackets { @can_hold(bracket) })
+    and (any bracket in brackets { bracket.first == @span().first })
+    and (any bracket in brackets { bracket.last == @span().last })
+    and every common in @brackets {
+      is_indivisible(common, brackets) or is_unused(common, brackets)
+    }
+}
+
+// Wherever the common bracket was cut, one of the brackets would straddle the cut.
+spec fn is_indivisible(common: Bracket, brackets: [Bracket]) -> Bool {
+  every cut: Int {
+    if common.straddles(cut) {
+      any bracket in brackets { bracket.straddles(cut) }
+    }
+  }
+}
+
+spec fn is_unused(common: Bracket, brackets: [Bracket]) -> Bool {
+  every bracket in brackets { not common.overlaps(bracket) }
+}
+
+pub spec fn brackets_of(sources: [Source]) -> [Bracket] {
+  sources.flat_map(source => source.rows.map(row => row.bracket))
+}

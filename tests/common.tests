@@ -1,0 +1,78 @@
+import brackets { BadScheme, Bracket, Row, Scheme, Source, harmonize }
+import ./helpers { Table, between, counts_of, is_within, numbers, row, source_of }
+
+test "the spec's two sources share only the bracket from 18 to 34" {
+  both = harmonize([
+    Source.new([row(18, 24, 40), row(25, 34, 60)]),
+    Source.new([row(18, 29, 70), row(30, 34, 20)]),
+  ])
+
+  expect both.scheme.brackets == [between(18, 34)]
+  expect both.sources.map(counts_of) == [[100], [90]]
+}
+
+test "a bracket that joins an open one is open" {
+  both = harmonize([
+    Source.new([row(18, 59, 5), row(60, 69, 2), row(70, 120, 1)]),
+    Source.new([row(18, 59, 7), row(60, 64, 3), Row { bracket: Bracket.at_least(65), count: 4 }]),
+  ])
+
+  expect both.scheme.brackets == [between(18, 59), Bracket.at_least(60)]
+  expect both.sources.map(counts_of) == [[5, 3], [7, 7]]
+}
+
+test "a range that only one source covers keeps that source's brackets" {
+  both = harmonize([
+    Source.new([row(0, 9, 1), row(10, 17, 2), row(18, 34, 3)]),
+    Source.new([row(18, 34, 4)]),
+  ])
+
+  expect both.scheme.brackets == [between(0, 9), between(10, 17), between(18, 34)]
+  expect both.sources.map(counts_of) == [[1, 2, 3], [0, 0, 4]]
+}
+
+test "a range between the sources gets an empty bracket" {
+  both = harmonize([Source.new([row(20, 29, 1)]), Source.new([row(0, 9, 2)])])
+  expect both.scheme.brackets == [between(0, 9), between(10, 19), between(20, 29)]
+  expect both.sources.map(counts_of) == [[0, 0, 1], [2, 0, 0]]
+}
+
+test "an empty row's bracket still counts, so the common brackets don't depend on the counts" {
+  both = harmonize([Source.new([row(0, 9, 0)]), Source.new([row(0, 4, 1), row(5, 9, 1)])])
+  expect both.scheme.brackets == [between(0, 9)]
+}
+
+test "there has to be something to harmonize" {
+  expect harmonize([]) fails BadScheme { faults: [:no_brackets] }
+  expect Scheme.finest_for([]) fails BadScheme { faults: [:no_brackets] }
+}
+
+test "one source is left as it is" (sample: Table) {
+  expect harmonize([source_of(sample)]).sources == [source_of(sample)]
+}
+
+test "the common brackets and counts match the model" (a: Table, b: Table, c: Table?) {
+  var sources: List<Source> = [source_of(a), source_of(b)]
+  if c is some(sample) { sources.push(source_of(sample)) }
+  given = sources.flat_map(source => source.rows.map(each => each.bracket))
+  all = harmonize(sources)
+  expect harmonize(sources.reversed()).scheme == all.scheme
+
+  // They're cut wherever one of the given brackets ends and none carries on.
+  for n in numbers {
+    is_edge = given.any(bracket => bracket.has(n - 1) != bracket.has(n))
+    is_straddled = given.any(bracket => bracket.has(n - 1) and bracket.has(n))
+    is_cut = all.scheme.brackets.any(bracket => bracket.has(n - 1) != bracket.has(n))
+    expect is_cut == (is_edge and not is_straddled)
+  }
+
+  expect (all.scheme.span().low() is none) == given.any(bracket => bracket.low() is none)
+  expect (all.scheme.span().high() is none) == given.any(bracket => bracket.high() is none)
+
+  for i, source in sources {
+    expect counts_of(all.sources[i]).sum() == counts_of(source).sum()
+    expect counts_of(all.sources[i]) == all.scheme.brackets.map(common => {
+      source.rows.filter(each => is_within(each.bracket, common)).sum(each => each.count)
+    })
+  }
+}
