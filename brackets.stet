@@ -2,7 +2,7 @@
 
 pub module
 
-part parts/scheme, parts/records, parts/source, parts/common
+part parts/scheme, parts/records, parts/source, parts/common, parts/boundaries
 
 must only panic explicitly
 

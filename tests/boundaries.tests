@@ -1,0 +1,30 @@
+import brackets { Bracket, Scheme, shared_boundaries }
+import ./helpers { Layout, between, numbers, scheme_of }
+
+test "the spec's two sources share the boundaries at 18 and 35" {
+  a = Scheme.new([between(18, 24), between(25, 34)])
+  b = Scheme.new([between(18, 29), between(30, 34)])
+  expect a.boundaries() == [18, 25, 35]
+  expect shared_boundaries([a, b]) == [18, 35]
+  expect shared_boundaries([]).is_empty()
+}
+
+test "an open end isn't a boundary" {
+  scheme = Scheme.new([Bracket.at_most(17), Bracket.at_least(18)])
+  expect scheme.boundaries() == [18]
+  expect not scheme.has_boundary(Int.min_value()) and not scheme.has_boundary(Int.max_value())
+  expect Scheme.new([Bracket.any_number()]).boundaries().is_empty()
+}
+
+test "the shared boundaries match the model" (a: Layout, b: Layout, c: Layout?) {
+  var schemes: List<Scheme> = [scheme_of(a), scheme_of(b)]
+  if c is some(layout) { schemes.push(scheme_of(layout)) }
+
+  expected = numbers.filter(n => schemes.all(scheme => {
+    scheme.brackets.any(bracket => bracket.has(n - 1) != bracket.has(n))
+  }))
+
+  expect shared_boundaries(schemes) == expected
+  common = Scheme.finest_for(schemes.flat_map(scheme => scheme.brackets))
+  expect expected.all(boundary => common.has_boundary(boundary))
+}
