@@ -2,7 +2,7 @@
 
 pub module
 
-part parts/scheme, parts/records, parts/source, parts/common, parts/boundaries
+part parts/scheme, parts/records, parts/source, parts/common, parts/boundaries, parts/bounds
 
 must only panic explicitly
 

@@ -1,0 +1,66 @@
+import brackets { BadCount, Bounds, Bracket, Row, Source, pooled_bounds }
+import ./helpers { Shape, Table, between, bracket_of, members, row, source_of }
+
+fn survey() -> Source {
+  Source.new([row(18, 24, 40), row(25, 34, 60), Row { bracket: Bracket.at_least(35), count: 7 }])
+}
+
+test "a straddling row counts toward the upper bound alone" {
+  expect survey().bounds(between(18, 29)) == Bounds { least: 40, most: 100 }
+  expect survey().bounds(between(24, 35)) == Bounds { least: 60, most: 107 }
+  expect survey().bounds(Bracket.exactly(30)) == Bounds { least: 0, most: 60 }
+}
+
+test "the count is exact when no row straddles the bracket's ends" {
+  expect survey().bounds(between(0, 34)) == Bounds { least: 100, most: 100 }
+  expect survey().bounds(Bracket.at_most(17)) == Bounds { least: 0, most: 0 }
+  expect survey().bounds(Bracket.any_number()) == Bounds { least: 107, most: 107 }
+}
+
+test "an open row's records may lie above any closed bracket" {
+  expect survey().bounds(between(35, 1_000_000)) == Bounds { least: 0, most: 7 }
+  expect survey().bounds(Bracket.at_least(1_000_000)) == Bounds { least: 0, most: 7 }
+  expect survey().bounds(Bracket.at_least(35)).is_exact()
+}
+
+test "bounds print in words" {
+  expect "{Bounds { least: 4, most: 4 }}" == "exactly 4"
+  expect "{Bounds { least: 4, most: 9 }}" == "between 4 and 9"
+}
+
+test "pooled bounds fail only if they don't fit in an Int" {
+  large = Source.new([row(0, 9, Int.max_value() - 1), row(10, 19, 1)])
+  expect pooled_bounds([large, large], between(5, 19)) fails BadCount.total_too_large
+  expect pooled_bounds([large, large], between(10, 19)) == Bounds { least: 2, most: 2 }
+  expect pooled_bounds([], between(10, 19)) == Bounds { least: 0, most: 0 }
+}
+
+// Gives each record every number that it could have, and collects the counts that can result.
+fn possible_counts(rows: [Row], requested: Bracket) -> List<Int> {
+  var counts: List<Int> = [0]
+  for record in rows.flat_map(each => List.filled(each.count, each.bracket)) {
+    var next = Set<Int>()
+    for number in members(record) {
+      for count in counts {
+        next.add(if requested.has(number) { count + 1 } else { count })
+      }
+    }
+
+    counts = next.keys().sorted()
+  }
+
+  counts
+}
+
+fn counts_in(bounds: Bounds) -> List<Int> {
+  List.filled_by(bounds.most - bounds.least + 1, i => bounds.least + i)
+}
+
+test "the bounds take in every possible count, and no other" (a: Table, b: Table, shape: Shape) {
+  first = source_of(a)
+  second = source_of(b)
+  requested = bracket_of(shape)
+  expect counts_in(first.bounds(requested)) == possible_counts(first.rows, requested)
+  expect counts_in(pooled_bounds([first, second], requested))
+    == possible_counts(first.rows + second.rows, requested)
+}
