@@ -3,6 +3,7 @@
 pub module
 
 part parts/scheme, parts/records, parts/source, parts/common, parts/boundaries, parts/bounds
+part proofs/bounds
 
 must only panic explicitly
 
