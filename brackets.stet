@@ -5,7 +5,7 @@ pub module
 part parts/scheme, parts/records, parts/source, parts/common, parts/boundaries, parts/bounds
 part proofs/bounds
 
-must only panic explicitly
+must not panic
 
 // A range of whole numbers that includes both of its ends, such as ages 18 to 24.
 //
