@@ -77,11 +77,17 @@ pub fn Bracket.any_number() -> Bracket {
 
 // Returns the smallest number in the bracket, or none if it's open below.
 pub fn Bracket.low(self) -> Int? {
+  claim (result is none) == @has(Int.min_value())
+  claim if result is some(low) { @has(low) and not @has(low - 1) }
+
   if @first == Int.min_value() { none } else { @first }
 }
 
 // Returns the largest number in the bracket, or none if it's open above.
 pub fn Bracket.high(self) -> Int? {
+  claim (result is none) == @has(Int.max_value())
+  claim if result is some(high) { @has(high) and not @has(high + 1) }
+
   if @last == Int.max_value() { none } else { @last }
 }
 

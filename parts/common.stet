@@ -29,6 +29,13 @@ pub fn harmonize(sources: [Source]) -> Harmonized fails BadScheme {
 pub fn Scheme.finest_for(brackets: [Bracket]) -> Scheme fails BadScheme {
   claim fails == brackets.is_empty()
   claim if succeeds { result.is_finest_for(brackets) }
+  claim if succeeds {
+    (result.span().low() is none) == brackets.any(each => each.low() is none)
+  }
+
+  claim if succeeds {
+    (result.span().high() is none) == brackets.any(each => each.high() is none)
+  }
 
   if brackets.is_empty() { fail BadScheme { faults: [:no_brackets] } }
   merge_overlaps(brackets.sorted_by(bracket => bracket.first))
