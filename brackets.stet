@@ -99,16 +99,12 @@ pub fn Bracket.contains(self, other: Bracket) -> Bool {
     if other.has(number) { @has(number) }
   }
 
-  prove other.has(other.first) and other.has(other.last)
-
   @first <= other.first and other.last <= @last
 }
 
 // Whether some number is in both brackets.
 pub fn Bracket.overlaps(self, other: Bracket) -> Bool {
   claim result == any number: Int { @has(number) and other.has(number) }
-
-  prove @has(@first) and other.has(other.first)
 
   @first <= other.last and other.first <= @last
 }

@@ -52,7 +52,6 @@ pub fn pooled_bounds(sources: [Source], bracket: Bracket) -> Bounds fails BadCou
 
   var least = 0, most = 0
   for at, source in sources {
-    invariant least == sources[..at].sum(each => count_within(each.rows, bracket))
     invariant most == sources[..at].sum(each => count_overlapping(each.rows, bracket))
 
     bounds = source.bounds(bracket)

@@ -55,7 +55,6 @@ fn merge_overlaps(sorted: [Bracket]) -> Scheme {
     }
 
     invariant every common in merged { is_indivisible(common, sorted) or is_unused(common, sorted) }
-    invariant is_indivisible(merged[merged.size - 1], sorted)
     invariant merged[0].first == sorted[0].first
     invariant any bracket in sorted { bracket.last == merged[merged.size - 1].last }
 

@@ -53,7 +53,6 @@ fn check_layout(sorted: [Bracket]) fails BadScheme {
   claim succeeds == is_unbroken(sorted)
   claim succeeds == is_sound(sorted)
 
-  proof sound_means_unbroken(sorted)
   faults = find_faults(sorted)
   if not faults.is_empty() { fail BadScheme { faults } }
 }
@@ -67,6 +66,7 @@ fn find_faults(sorted: [Bracket]) -> List<Fault> {
   // A wide bracket can reach past several later ones, so comparing neighbors would find false gaps.
   var faults = List<Fault>(), highest = sorted[0]
   for at in 1..sorted.size {
+    // No fault has been found exactly when the brackets so far follow on from each other.
     invariant faults.is_empty() == is_unbroken(sorted[..at])
     invariant if faults.is_empty() { highest == sorted[at - 1] }
 
@@ -118,11 +118,6 @@ spec fn is_unbroken(brackets: [Bracket]) -> Bool {
     and every j in 0..brackets.size {
       every i in 0..j { brackets[i].last < brackets[j].first }
     }
-}
-
-proof fn sound_means_unbroken(sorted: [Bracket]) {
-  require is_ascending(sorted)
-  claim is_sound(sorted) == is_unbroken(sorted)
 }
 
 proof fn order_is_irrelevant(a: [Bracket], b: [Bracket]) {

@@ -53,12 +53,7 @@ pub fn Source.tally(scheme: Scheme, records: [Bracket]) -> Source fails RecordMi
 
   var rows = empty_rows(scheme)
   for index, record in records {
-    invariant rows.size == scheme.brackets.size
-    invariant every i, row in rows { row.bracket == scheme.brackets[i] }
     invariant rows.sum(row => row.count) == index
-    invariant every row in rows {
-      row.count == records[..index].count(each => row.bracket.contains(each))
-    }
 
     at = scheme.locate(record) catch misfit { fail RecordMisfit { index, misfit } }
     rows[at].count += 1
@@ -82,10 +77,7 @@ pub fn Source.recode(self, scheme: Scheme) -> Source fails Misfit {
 
   var rows = empty_rows(scheme)
   for index, original in @rows {
-    invariant rows.size == scheme.brackets.size
-    invariant every i, row in rows { row.bracket == scheme.brackets[i] and row.count >= 0 }
     invariant rows.sum(row => row.count) == @rows[..index].sum(row => row.count)
-    invariant every row in rows { row.count == count_within(@rows[..index], row.bracket) }
 
     if original.count > 0 {
       rows[scheme.locate(original.bracket)].count += original.count

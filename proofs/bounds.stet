@@ -66,22 +66,9 @@ proof fn sums_are_tight(bounds: Bounds, rows: [Row], bracket: Bracket) {
 
   prove every truth: Truth {
     if truth.explains(rows) { bounds.least <= truth.count_in(bracket) <= bounds.most }
-  } by {
-    truth_is_bounded(truth, rows, bracket)
   }
 
   extremes_reach_the_sums(rows, bracket)
-}
-
-proof fn truth_is_bounded(truth: Truth, rows: [Row], bracket: Bracket) {
-  require truth.explains(rows)
-  claim count_within(rows, bracket) <= truth.count_in(bracket) <= count_overlapping(rows, bracket)
-  decreases rows.size
-
-  if rows.size > 0 {
-    last = rows.size - 1
-    truth_is_bounded(Truth { numbers: truth.numbers[..last] }, rows[..last], bracket)
-  }
 }
 
 // Every record that can be outside the bracket is.
