@@ -16,3 +16,10 @@
 4. Every source fits the common brackets, and they're as fine as that allows.
 5. An open-ended bracket stays open.
 6. The true count is never outside the reported bounds, and each bound could really be the count.
+
+## Other rules that a user would notice
+- A bracket that reaches the smallest or the largest Int is open at that end.
+- An empty row still shapes the common brackets, so they depend on the sources' brackets alone.
+- Where only some sources cover a range, the common brackets keep their boundaries there, although
+  `shared_boundaries` doesn't list those.
+- Counts are whole numbers. Weighted counts have to be scaled first.
