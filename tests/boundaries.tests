@@ -1,5 +1,5 @@
 import brackets { Bracket, Scheme, shared_boundaries }
-import ./helpers { Layout, between, numbers, scheme_of }
+import ./helpers { Layout, Ruler, between }
 
 test "the spec's two sources share the boundaries at 18 and 35" {
   a = Scheme.new([between(18, 24), between(25, 34)])
@@ -17,10 +17,11 @@ test "an open end isn't a boundary" {
 }
 
 test "the shared boundaries match the model" (a: Layout, b: Layout, c: Layout?) {
-  var schemes: List<Scheme> = [scheme_of(a), scheme_of(b)]
-  if c is some(layout) { schemes.push(scheme_of(layout)) }
+  ruler = each(Ruler.all)
+  var schemes: List<Scheme> = [ruler.scheme(a), ruler.scheme(b)]
+  if c is some(layout) { schemes.push(ruler.scheme(layout)) }
 
-  expected = numbers.filter(n => schemes.all(scheme => {
+  expected = ruler.cuts().filter(n => schemes.all(scheme => {
     scheme.brackets.any(bracket => bracket.has(n - 1) != bracket.has(n))
   }))
 

@@ -1,5 +1,5 @@
 import brackets { BadCount, Bounds, Bracket, Row, Source, pooled_bounds }
-import ./helpers { Shape, Table, between, bracket_of, members, row, source_of }
+import ./helpers { Ruler, Shape, Table, between, row }
 
 fn survey() -> Source {
   Source.new([row(18, 24, 40), row(25, 34, 60), Row { bracket: Bracket.at_least(35), count: 7 }])
@@ -36,11 +36,11 @@ test "pooled bounds fail only if they don't fit in an Int" {
 }
 
 // Gives each record every number that it could have, and collects the counts that can result.
-fn possible_counts(rows: [Row], requested: Bracket) -> List<Int> {
+fn possible_counts(ruler: Ruler, rows: [Row], requested: Bracket) -> List<Int> {
   var counts: List<Int> = [0]
   for record in rows.flat_map(each => List.filled(each.count, each.bracket)) {
     var next = Set<Int>()
-    for number in members(record) {
+    for number in ruler.members(record) {
       for count in counts {
         next.add(if requested.has(number) { count + 1 } else { count })
       }
@@ -57,10 +57,11 @@ fn counts_in(bounds: Bounds) -> List<Int> {
 }
 
 test "the bounds take in every possible count, and no other" (a: Table, b: Table, shape: Shape) {
-  first = source_of(a)
-  second = source_of(b)
-  requested = bracket_of(shape)
-  expect counts_in(first.bounds(requested)) == possible_counts(first.rows, requested)
+  ruler = each(Ruler.all)
+  first = ruler.source(a)
+  second = ruler.source(b)
+  requested = ruler.bracket(shape)
+  expect counts_in(first.bounds(requested)) == possible_counts(ruler, first.rows, requested)
   expect counts_in(pooled_bounds([first, second], requested))
-    == possible_counts(first.rows + second.rows, requested)
+    == possible_counts(ruler, first.rows + second.rows, requested)
 }

@@ -1,5 +1,5 @@
 import brackets { BadScheme, Bracket, Row, Scheme, Source, harmonize }
-import ./helpers { Table, between, counts_of, is_within, numbers, row, source_of }
+import ./helpers { Ruler, Table, between, counts_of, row }
 
 test "the spec's two sources share only the bracket from 18 to 34" {
   both = harmonize([
@@ -48,18 +48,20 @@ test "there has to be something to harmonize" {
 }
 
 test "one source is left as it is" (sample: Table) {
-  expect harmonize([source_of(sample)]).sources == [source_of(sample)]
+  ruler = each(Ruler.all)
+  expect harmonize([ruler.source(sample)]).sources == [ruler.source(sample)]
 }
 
 test "the common brackets and counts match the model" (a: Table, b: Table, c: Table?) {
-  var sources: List<Source> = [source_of(a), source_of(b)]
-  if c is some(sample) { sources.push(source_of(sample)) }
+  ruler = each(Ruler.all)
+  var sources: List<Source> = [ruler.source(a), ruler.source(b)]
+  if c is some(sample) { sources.push(ruler.source(sample)) }
   given = sources.flat_map(source => source.rows.map(each => each.bracket))
   all = harmonize(sources)
   expect harmonize(sources.reversed()).scheme == all.scheme
 
   // They're cut wherever one of the given brackets ends and none carries on.
-  for n in numbers {
+  for n in ruler.cuts() {
     is_edge = given.any(bracket => bracket.has(n - 1) != bracket.has(n))
     is_straddled = given.any(bracket => bracket.has(n - 1) and bracket.has(n))
     is_cut = all.scheme.brackets.any(bracket => bracket.has(n - 1) != bracket.has(n))
@@ -72,7 +74,7 @@ test "the common brackets and counts match the model" (a: Table, b: Table, c: Ta
   for i, source in sources {
     expect counts_of(all.sources[i]).sum() == counts_of(source).sum()
     expect counts_of(all.sources[i]) == all.scheme.brackets.map(common => {
-      source.rows.filter(each => is_within(each.bracket, common)).sum(each => each.count)
+      source.rows.filter(each => ruler.is_within(each.bracket, common)).sum(each => each.count)
     })
   }
 }

@@ -1,19 +1,49 @@
 // Small brackets for generated tests, and a model that knows a bracket only as a set of numbers.
 import brackets { Bracket, Row, Scheme, Source }
 
-// Closed ends are drawn from so few numbers that brackets often meet, overlap and repeat.
+const bottom = Int.min_value()
+const top = Int.max_value()
+
+// Closed ends are drawn from so few marks that brackets often meet, overlap and repeat.
 pub type End = Int where 0 <= it <= 7
 
 pub type Shape = closed(End, End) | open_above(End) | open_below(End) | open_both
 
-// Every possible end, and two numbers on each side that only an open bracket holds.
-pub const numbers: List<Int> = [-2, -1, 0, 1, 2, 3, 4, 5, 6, 7, 8, 9]
+// A ruler says which number each End stands for. A generated test tries its input on all of them.
+pub type Ruler = small | around_zero | lowest | highest | spread
 
-pub fn bracket_of(shape: Shape) -> Bracket {
+fn Ruler.number_at(self, end: End) -> Int {
+  match self {
+    :small => end
+    :around_zero => end - 4
+    :lowest => bottom + end
+    :highest => top - 7 + end
+    // These are far enough apart that subtracting one from another can overflow.
+    :spread => [bottom, bottom + 1, -(1 << 62), -1, 0, (1 << 32) + 1, top - 1, top][end]
+  }
+}
+
+// Every number within two of a mark. A bracket is cut at a mark or next to one, so it holds either
+// all of the numbers between two of these, or none.
+pub fn Ruler.numbers(self) -> List<Int> {
+  var numbers = Set<Int>()
+  for end in 0..=7 {
+    for step in -2..=2 {
+      if @number_at(end).checked_add(step) is some(number) { numbers.add(number) }
+    }
+  }
+
+  numbers.keys().sorted()
+}
+
+// The places for a boundary. The smallest Int isn't one, since no number is below it.
+pub fn Ruler.cuts(self) -> List<Int> { @numbers().filter(number => number > bottom) }
+
+pub fn Ruler.bracket(self, shape: Shape) -> Bracket {
   match shape {
-    :closed(a, b) => between(min(a, b), max(a, b))
-    :open_above(low) => Bracket.at_least(low)
-    :open_below(high) => Bracket.at_most(high)
+    :closed(a, b) => between(@number_at(min(a, b)), @number_at(max(a, b)))
+    :open_above(low) => Bracket.at_least(@number_at(low))
+    :open_below(high) => Bracket.at_most(@number_at(high))
     :open_both => Bracket.any_number()
   }
 }
@@ -22,26 +52,28 @@ pub fn between(low: Int, high: Int) -> Bracket {
   Bracket.between(low, high) catch _ { panic("a test's bracket is backwards") }
 }
 
-pub fn members(bracket: Bracket) -> List<Int> { numbers.filter(number => bracket.has(number)) }
+pub fn Ruler.members(self, bracket: Bracket) -> List<Int> {
+  @numbers().filter(number => bracket.has(number))
+}
 
-pub fn is_within(inner: Bracket, outer: Bracket) -> Bool {
-  members(inner).all(number => outer.has(number))
+pub fn Ruler.is_within(self, inner: Bracket, outer: Bracket) -> Bool {
+  @members(inner).all(number => outer.has(number))
 }
 
 // Describes a sound scheme, as a span and the places where it's cut.
 pub data Layout { span: Shape, cuts: List<End> }
 
-pub fn scheme_of(layout: Layout) -> Scheme {
-  span = bracket_of(layout.span)
-  var brackets = List<Bracket>(), low = span.low() else Int.min_value()
-  for cut in layout.cuts.sorted() {
+pub fn Ruler.scheme(self, layout: Layout) -> Scheme {
+  span = @bracket(layout.span)
+  var brackets = List<Bracket>(), low = span.low() else bottom
+  for cut in layout.cuts.map(end => @number_at(end)).sorted() {
     if low < cut and span.has(cut) {
       brackets.push(between(low, cut - 1))
       low = cut
     }
   }
 
-  brackets.push(between(low, span.high() else Int.max_value()))
+  brackets.push(between(low, span.high() else top))
   Scheme.new(brackets) catch e { panic("a sound scheme was refused: {e}") }
 }
 
@@ -54,8 +86,8 @@ pub type SmallCount = Int where 0 <= it <= 2
 // Describes a sound source. It has a count for each of the most brackets that a Layout can have.
 pub data Table { layout: Layout, counts: [SmallCount; 9] }
 
-pub fn source_of(sample: Table) -> Source {
-  brackets = scheme_of(sample.layout).brackets
+pub fn Ruler.source(self, sample: Table) -> Source {
+  brackets = @scheme(sample.layout).brackets
   rows = List.filled_by(brackets.size, i => Row { bracket: brackets[i], count: sample.counts[i] })
   Source.new(rows) catch e { panic("a sound source was refused: {e}") }
 }

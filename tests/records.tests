@@ -1,5 +1,5 @@
 import brackets { Bracket, Misfit, RecordMisfit, Scheme }
-import ./helpers { Layout, Shape, between, bracket_of, is_within, members, scheme_of }
+import ./helpers { Layout, Ruler, Shape, between }
 
 fn adults() -> Scheme {
   Scheme.new([between(18, 34), between(35, 64), Bracket.at_least(65)])
@@ -35,10 +35,11 @@ test "a misfit says what's wrong" {
 }
 
 test "a record is recoded or refused as the model says" (layout: Layout, shape: Shape) {
-  scheme = scheme_of(layout)
-  record = bracket_of(shape)
-  holders = scheme.brackets.filter(bracket => is_within(record, bracket))
-  touches = members(record).any(number => scheme.brackets.any(bracket => bracket.has(number)))
+  ruler = each(Ruler.all)
+  scheme = ruler.scheme(layout)
+  record = ruler.bracket(shape)
+  holders = scheme.brackets.filter(bracket => ruler.is_within(record, bracket))
+  touches = ruler.members(record).any(number => scheme.brackets.any(bracket => bracket.has(number)))
 
   recoded = scheme.recode(record) catch misfit {
     expect holders.is_empty()

@@ -1,5 +1,5 @@
 import brackets { BadScheme, Bracket, Fault, Scheme }
-import ./helpers { Shape, between, bracket_of, members, numbers }
+import ./helpers { Ruler, Shape, between }
 
 fn faults_of(brackets: [Bracket]) -> List<Fault> {
   _ = Scheme.new(brackets) catch e { return e.faults }
@@ -38,12 +38,13 @@ test "the ends of Int's range don't overflow" {
 }
 
 test "the faults name exactly the numbers that are missing or repeated" (shapes: List<Shape>) {
-  brackets = shapes.map(bracket_of)
+  ruler = each(Ruler.all)
+  brackets = shapes.map(shape => ruler.bracket(shape))
   faults = faults_of(brackets)
-  held = brackets.flat_map(members)
+  held = brackets.flat_map(bracket => ruler.members(bracket))
   expect faults.has(:no_brackets) == brackets.is_empty()
 
-  for number in numbers {
+  for number in ruler.numbers() {
     is_missing = not held.has(number) and held.any(n => n < number) and held.any(n => n > number)
     expect is_missing == faults.any(fault => fault is :gap(gap) and gap.has(number))
 

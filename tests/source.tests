@@ -1,5 +1,5 @@
 import brackets { BadCount, BadScheme, Bracket, Misfit, RecordMisfit, Row, Scheme, Source }
-import ./helpers { Layout, Table, between, counts_of, is_within, row, scheme_of, source_of }
+import ./helpers { Layout, Ruler, Table, between, counts_of, row }
 
 test "rows are put in order, and keep their counts" {
   source = Source.new([row(25, 34, 60), row(18, 24, 40)])
@@ -52,12 +52,13 @@ test "records are tallied, and one that straddles a boundary is named" {
 }
 
 test "recoding counts and tallying records both match the model" (sample: Table, layout: Layout) {
-  source = source_of(sample)
-  scheme = scheme_of(layout)
+  ruler = each(Ruler.all)
+  source = ruler.source(sample)
+  scheme = ruler.scheme(layout)
   records = source.rows.flat_map(each => List.filled(each.count, each.bracket))
   expected = scheme.brackets.map(bracket => Row {
     bracket,
-    count: records.count(record => is_within(record, bracket)),
+    count: records.count(record => ruler.is_within(record, bracket)),
   })
 
   if expected.sum(each => each.count) == records.size {
