@@ -37,6 +37,8 @@ pub fn Scheme.has_boundary(self, boundary: Int) -> Bool {
 
 // Whether the bracket holds the number on just one side of the boundary.
 fn Bracket.ends_at(self, boundary: Int) -> Bool {
+  claim result == (@low() == boundary or (@high() is some(high) and high + 1 == boundary))
+
   boundary > Int.min_value() and @has(boundary - 1) != @has(boundary)
 }
 

@@ -45,6 +45,8 @@ pub fn Scheme.new(brackets: [Bracket]) -> Scheme fails BadScheme {
 
 // Returns the bracket that all of the scheme's brackets make up together.
 pub fn Scheme.span(self) -> Bracket {
+  claim every number: Int { result.has(number) == is_covered(number, @brackets) }
+
   Bracket { first: @brackets[0].first, last: @brackets[@brackets.size - 1].last }
 }
 
@@ -103,6 +105,10 @@ spec fn has_no_gap(brackets: [Bracket]) -> Bool {
       }
     }
   }
+}
+
+pub spec fn is_covered(number: Int, brackets: [Bracket]) -> Bool {
+  any bracket in brackets { bracket.has(number) }
 }
 
 spec fn is_ascending(brackets: [Bracket]) -> Bool {

@@ -25,6 +25,13 @@ test "neighbors don't overlap, but brackets that share an end do" {
   expect Bracket.between(18, 25).overlaps(Bracket.between(25, 34))
 }
 
+test "a bracket straddles only the boundaries between its own numbers" {
+  ages = Bracket.between(18, 24)
+  expect [18, 19, 24, 25].map(boundary => ages.straddles(boundary)) == [false, true, true, false]
+  expect not Bracket.any_number().straddles(Int.min_value())
+  expect Bracket.any_number().straddles(Int.max_value())
+}
+
 test "a bracket can be a map's key" {
   var labels = Map<Bracket, Text>()
   labels[Bracket.at_least(65)] = "retired"
