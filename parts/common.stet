@@ -7,6 +7,8 @@ pub data Harmonized { scheme: Scheme, sources: List<Source> }
 
 // Recodes every source into the common brackets. It fails only if there are no sources.
 pub fn harmonize(sources: [Source]) -> Harmonized fails BadScheme {
+  claim never panics
+  claim terminates
   claim fails == sources.is_empty()
   claim if succeeds { result.scheme.is_finest_for(brackets_of(sources)) }
   claim if succeeds { result.sources.size == sources.size }
@@ -55,6 +57,7 @@ fn merge_overlaps(sorted: [Bracket]) -> Scheme {
     }
 
     invariant every common in merged { is_indivisible(common, sorted) or is_unused(common, sorted) }
+    invariant every common in merged { starts_at_an_end(common, sorted) }
     invariant merged[0].first == sorted[0].first
     invariant any bracket in sorted { bracket.last == merged[merged.size - 1].last }
 
@@ -74,15 +77,17 @@ fn merge_overlaps(sorted: [Bracket]) -> Scheme {
   Scheme { brackets: merged }
 }
 
-// The scheme holds each of the brackets, reaches no further than they do, and has no bracket in use
-// that could be cut in two.
+// The scheme holds each of the brackets, reaches no further than they do, has no bracket in use
+// that could be cut in two, and is only cut where one of them starts or stops. Just one scheme does
+// all that (proofs/common.stet).
 pub spec fn Scheme.is_finest_for(self, brackets: [Bracket]) -> Bool {
   (every bracket in brackets { @can_hold(bracket) })
     and (any bracket in brackets { bracket.first == @span().first })
     and (any bracket in brackets { bracket.last == @span().last })
-    and every common in @brackets {
+    and (every common in @brackets {
       is_indivisible(common, brackets) or is_unused(common, brackets)
-    }
+    })
+    and every common in @brackets { starts_at_an_end(common, brackets) }
 }
 
 // Wherever the common bracket was cut, one of the brackets would straddle the cut.
@@ -96,6 +101,12 @@ spec fn is_indivisible(common: Bracket, brackets: [Bracket]) -> Bool {
 
 spec fn is_unused(common: Bracket, brackets: [Bracket]) -> Bool {
   every bracket in brackets { not common.overlaps(bracket) }
+}
+
+spec fn starts_at_an_end(common: Bracket, brackets: [Bracket]) -> Bool {
+  any bracket in brackets {
+    bracket.first == common.first or bracket.last + 1 == common.first
+  }
 }
 
 pub spec fn brackets_of(sources: [Source]) -> [Bracket] {

@@ -1,5 +1,5 @@
 import brackets { BadScheme, Bracket, Row, Scheme, Source, harmonize }
-import ./helpers { Ruler, Table, between, counts_of, row }
+import ./helpers { Ruler, Shape, Table, between, counts_of, row }
 
 test "the spec's two sources share only the bracket from 18 to 34" {
   both = harmonize([
@@ -52,6 +52,27 @@ test "one source is left as it is" (sample: Table) {
   expect harmonize([ruler.source(sample)]).sources == [ruler.source(sample)]
 }
 
+// The scheme is cut wherever one of the given brackets ends and none carries on.
+fn expect_finest(ruler: Ruler, scheme: Scheme, given: [Bracket]) {
+  for n in ruler.cuts() {
+    is_edge = given.any(bracket => bracket.has(n - 1) != bracket.has(n))
+    is_straddled = given.any(bracket => bracket.has(n - 1) and bracket.has(n))
+    is_cut = scheme.brackets.any(bracket => bracket.has(n - 1) != bracket.has(n))
+    expect is_cut == (is_edge and not is_straddled)
+  }
+
+  expect (scheme.span().low() is none) == given.any(bracket => bracket.low() is none)
+  expect (scheme.span().high() is none) == given.any(bracket => bracket.high() is none)
+}
+
+test "the finest scheme for raw records matches the model" (first: Shape, rest: List<Shape>) {
+  ruler = each(Ruler.all)
+  var records = rest.map(shape => ruler.bracket(shape))
+  records.push(ruler.bracket(first))
+  expect_finest(ruler, Scheme.finest_for(records), records)
+  expect Scheme.finest_for(records.reversed() + records) == Scheme.finest_for(records)
+}
+
 test "the common brackets and counts match the model" (a: Table, b: Table, c: Table?) {
   ruler = each(Ruler.all)
   var sources: List<Source> = [ruler.source(a), ruler.source(b)]
@@ -59,17 +80,8 @@ test "the common brackets and counts match the model" (a: Table, b: Table, c: Ta
   given = sources.flat_map(source => source.rows.map(each => each.bracket))
   all = harmonize(sources)
   expect harmonize(sources.reversed()).scheme == all.scheme
-
-  // They're cut wherever one of the given brackets ends and none carries on.
-  for n in ruler.cuts() {
-    is_edge = given.any(bracket => bracket.has(n - 1) != bracket.has(n))
-    is_straddled = given.any(bracket => bracket.has(n - 1) and bracket.has(n))
-    is_cut = all.scheme.brackets.any(bracket => bracket.has(n - 1) != bracket.has(n))
-    expect is_cut == (is_edge and not is_straddled)
-  }
-
-  expect (all.scheme.span().low() is none) == given.any(bracket => bracket.low() is none)
-  expect (all.scheme.span().high() is none) == given.any(bracket => bracket.high() is none)
+  expect harmonize(sources.reversed()).sources == all.sources.reversed()
+  expect_finest(ruler, all.scheme, given)
 
   for i, source in sources {
     expect counts_of(all.sources[i]).sum() == counts_of(source).sum()
