@@ -3,7 +3,7 @@
 pub module
 
 part parts/scheme, parts/records, parts/source, parts/common, parts/boundaries, parts/bounds
-part proofs/common, proofs/bounds
+part proofs/common, proofs/boundaries, proofs/bounds
 
 must not panic
 

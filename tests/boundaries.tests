@@ -1,5 +1,5 @@
-import brackets { Bracket, Scheme, shared_boundaries }
-import ./helpers { Layout, Ruler, between }
+import brackets { Bracket, Scheme, Source, harmonize, shared_boundaries }
+import ./helpers { Layout, Ruler, Shape, Table, between, row }
 
 test "the spec's two sources share the boundaries at 18 and 35" {
   a = Scheme.new([between(18, 24), between(25, 34)])
@@ -28,4 +28,26 @@ test "the shared boundaries match the model" (a: Layout, b: Layout, c: Layout?) 
   expect shared_boundaries(schemes) == expected
   common = Scheme.finest_for(schemes.flat_map(scheme => scheme.brackets))
   expect expected.all(boundary => common.has_boundary(boundary))
+}
+
+test "the common brackets have other boundaries where some source doesn't reach" {
+  sources: List<Source> = [Source.new([row(0, 9, 1), row(10, 19, 1)]), Source.new([row(10, 29, 1)])]
+  expect shared_boundaries(sources.map(source => source.scheme())) == [10]
+  expect harmonize(sources).scheme.boundaries() == [0, 10, 30]
+}
+
+test "sources that cover one range are cut at just their shared boundaries" (
+  span: Shape,
+  a: Table,
+  b: Table,
+  c: Table?,
+) {
+  ruler = each(Ruler.all)
+  var samples: List<Table> = [a, b]
+  if c is some(sample) { samples.push(sample) }
+  for edit sample in samples { sample.layout.span = span }
+
+  sources = samples.map(sample => ruler.source(sample))
+  shared = shared_boundaries(sources.map(source => source.scheme()))
+  expect harmonize(sources).scheme.boundaries() == shared
 }
