@@ -2,7 +2,8 @@
 
 pub module
 
-part parts/scheme, parts/records, parts/source, parts/common, parts/boundaries, parts/bounds
+part parts/scheme, parts/faults, parts/records, parts/source, parts/common, parts/boundaries
+part parts/bounds
 part proofs/common, proofs/boundaries, proofs/bounds
 
 must not panic

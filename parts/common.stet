@@ -10,6 +10,7 @@ pub fn harmonize(sources: [Source]) -> Harmonized fails BadScheme {
   claim never panics
   claim terminates
   claim fails == sources.is_empty()
+  claim if fails BadScheme { faults } { faults == [:no_brackets] }
   claim if succeeds { result.scheme.is_finest_for(brackets_of(sources)) }
   claim if succeeds { result.sources.size == sources.size }
   claim if succeeds {
@@ -30,6 +31,7 @@ pub fn harmonize(sources: [Source]) -> Harmonized fails BadScheme {
 // its own. It fails only if there are no brackets.
 pub fn Scheme.finest_for(brackets: [Bracket]) -> Scheme fails BadScheme {
   claim fails == brackets.is_empty()
+  claim if fails BadScheme { faults } { faults == [:no_brackets] }
   claim if succeeds { result.is_finest_for(brackets) }
   claim if succeeds {
     (result.span().low() is none) == brackets.any(each => each.low() is none)

@@ -36,6 +36,7 @@ BadScheme is Shown {
 pub fn Scheme.new(brackets: [Bracket]) -> Scheme fails BadScheme {
   claim succeeds == is_sound(brackets)
   claim if succeeds { is_permutation(result.brackets, brackets) }
+  claim if fails BadScheme { faults } { faults.size > 0 and are_faults_of(faults, brackets) }
 
   sorted = brackets.sorted_by(bracket => bracket.first)
   proof order_is_irrelevant(sorted, brackets)
@@ -54,6 +55,7 @@ fn check_layout(sorted: [Bracket]) fails BadScheme {
   proved require is_ascending(sorted)
   claim succeeds == is_unbroken(sorted)
   claim succeeds == is_sound(sorted)
+  claim if fails BadScheme { faults } { are_faults_of(faults, sorted) }
 
   faults = find_faults(sorted)
   if not faults.is_empty() { fail BadScheme { faults } }
@@ -62,6 +64,7 @@ fn check_layout(sorted: [Bracket]) fails BadScheme {
 fn find_faults(sorted: [Bracket]) -> List<Fault> {
   proved require is_ascending(sorted)
   claim result.is_empty() == is_unbroken(sorted)
+  claim are_faults_of(result, sorted)
 
   if sorted.is_empty() { return [:no_brackets] }
 
@@ -71,6 +74,21 @@ fn find_faults(sorted: [Bracket]) -> List<Fault> {
     // No fault has been found exactly when the brackets so far follow on from each other.
     invariant faults.is_empty() == is_unbroken(sorted[..at])
     invariant if faults.is_empty() { highest == sorted[at - 1] }
+
+    invariant sorted[..at].has(highest)
+    invariant every bracket in sorted[..at] { bracket.last <= highest.last }
+    invariant every fault in faults { fault.is_real(sorted) }
+    invariant every fault in faults { fault.position() <= sorted[at - 1].first }
+    invariant are_in_order(faults)
+    invariant every number: Int {
+      if sorted[0].first <= number <= highest.last {
+        is_covered(number, sorted) or has_gap_at(faults, number)
+      }
+    }
+
+    invariant every number: Int {
+      if is_repeated(number, sorted[..at]) { has_overlap_at(faults, number) }
+    }
 
     next = sorted[at]
     if next.first <= highest.last {
@@ -129,4 +147,7 @@ spec fn is_unbroken(brackets: [Bracket]) -> Bool {
 proof fn order_is_irrelevant(a: [Bracket], b: [Bracket]) {
   require is_permutation(a, b)
   claim is_sound(a) == is_sound(b)
+  claim every faults: List<Fault> {
+    if are_faults_of(faults, a) { are_faults_of(faults, b) }
+  }
 }

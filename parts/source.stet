@@ -29,6 +29,9 @@ pub fn Source.new(rows: [Row]) -> Source fails BadScheme | BadCount {
   claim succeeds == (is_sound(rows.map(row => row.bracket)) and has_valid_counts(rows))
   claim if succeeds { is_permutation(result.rows, rows) }
   claim if succeeds { result.total == rows.sum(row => row.count) }
+  claim if fails BadScheme { faults } {
+    faults.size > 0 and are_faults_of(faults, rows.map(row => row.bracket))
+  }
 
   total = checked_total(rows)
   sorted = rows.sorted_by(row => row.bracket.first)

@@ -1,4 +1,4 @@
-import brackets { BadScheme, Bracket, Fault, Scheme }
+import brackets { BadScheme, Bracket, Fault, Row, Scheme, Source }
 import ./helpers { Ruler, Shape, between }
 
 fn faults_of(brackets: [Bracket]) -> List<Fault> {
@@ -12,7 +12,10 @@ test "brackets are put in order" {
   expect scheme.span() == Bracket.at_least(18)
 }
 
-test "a scheme needs a bracket" { expect faults_of([]) == [:no_brackets] }
+test "a scheme needs a bracket" {
+  expect faults_of([]) == [:no_brackets]
+  expect "{Fault.no_brackets}" == "there are no brackets"
+}
 
 test "gaps and overlaps are all reported at once" {
   faults = faults_of([between(30, 40), between(18, 24), Bracket.at_least(40)])
@@ -51,5 +54,34 @@ test "the faults name exactly the numbers that are missing or repeated" (shapes:
     is_repeated = held.count(n => n == number) > 1
     expect is_repeated
       == faults.any(fault => fault is :overlap(a, b) and a.has(number) and b.has(number))
+  }
+}
+
+test "an overlap is listed once, with the earlier bracket that reaches highest" (
+  shapes: List<Shape>,
+) {
+  ruler = each(Ruler.all)
+  brackets = shapes.map(shape => ruler.bracket(shape))
+  sorted = brackets.sorted_by(bracket => bracket.low() else Int.min_value())
+
+  var expected = List<Fault>()
+  for at, later in sorted {
+    overlapped = sorted[..at].filter(earlier => earlier.overlaps(later))
+    if overlapped.max_by(earlier => earlier.high() else Int.max_value()) is some(highest) {
+      expected.push(:overlap(highest, later))
+    }
+  }
+
+  expect faults_of(brackets).filter(fault => fault is :overlap(_, _)) == expected
+}
+
+test "a source's rows have the same faults as their brackets" (shapes: List<Shape>) {
+  ruler = each(Ruler.all)
+  rows = shapes.map(shape => Row { bracket: ruler.bracket(shape), count: 1 })
+  expected = faults_of(rows.map(row => row.bracket))
+  if expected.is_empty() {
+    expect Source.new(rows) succeeds
+  } else {
+    expect Source.new(rows) fails BadScheme { faults } and faults == expected
   }
 }
