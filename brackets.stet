@@ -27,6 +27,7 @@ EmptyBracket is Shown {
 // Both ends are included, so "18 to 24" is `between(18, 24)`.
 pub fn Bracket.between(low: Int, high: Int) -> Bracket fails EmptyBracket {
   claim fails == (low > high)
+  claim if fails empty { empty.from == low and empty.to == high }
   claim if succeeds {
     every number: Int { result.has(number) == (low <= number <= high) }
   }
@@ -38,6 +39,7 @@ pub fn Bracket.between(low: Int, high: Int) -> Bracket fails EmptyBracket {
 // The limit is left out, so "10 to under 20" is `from_until(10, 20)`.
 pub fn Bracket.from_until(low: Int, limit: Int) -> Bracket fails EmptyBracket {
   claim fails == (low >= limit)
+  claim if fails empty { empty.from == low and empty.to == limit }
   claim if succeeds {
     every number: Int { result.has(number) == (low <= number < limit) }
   }

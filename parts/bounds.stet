@@ -44,6 +44,7 @@ pub fn pooled_bounds(sources: [Source], bracket: Bracket) -> Bounds fails BadCou
   spec exact_most = sources.sum(source => count_overlapping(source.rows, bracket))
 
   claim fails == (exact_most > Int.max_value())
+  claim never fails :negative(_)
   claim if succeeds {
     result.least == sources.sum(source => count_within(source.rows, bracket))
   }

@@ -31,6 +31,7 @@ pub fn Scheme.recode(self, bracket: Bracket) -> Bracket fails Misfit {
   claim if succeeds { @brackets.has(result) and result.contains(bracket) }
   claim if succeeds and bracket.low() is none { result.low() is none }
   claim if succeeds and bracket.high() is none { result.high() is none }
+  claim if fails misfit { misfit.is_true_of(bracket, self) }
 
   @brackets[@locate(bracket)]
 }
@@ -42,6 +43,8 @@ pub fn Scheme.recode_records(self, records: [Bracket]) -> List<Bracket> fails Re
   claim if succeeds {
     every i, record in records { @brackets.has(result[i]) and result[i].contains(record) }
   }
+
+  claim if fails refusal { refusal.is_true_of(records, self) }
 
   var recoded = List<Bracket>()
   for index, record in records {
@@ -59,6 +62,8 @@ pub fn Scheme.locate(self, bracket: Bracket) -> Int fails Misfit {
     0 <= result < @brackets.size and @brackets[result].contains(bracket)
   }
 
+  claim if fails misfit { misfit.is_true_of(bracket, self) }
+
   if not @span().overlaps(bracket) { fail :outside(bracket) }
 
   index = @brackets.partition_point(each => each.last < bracket.first)
@@ -71,4 +76,21 @@ pub fn Scheme.locate(self, bracket: Bracket) -> Int fails Misfit {
 // Whether one of the scheme's brackets holds the whole of this one.
 pub spec fn Scheme.can_hold(self, bracket: Bracket) -> Bool {
   any each in @brackets { each.contains(bracket) }
+}
+
+// The misfit names this bracket, and the reason that it gives is so.
+pub spec fn Misfit.is_true_of(self, bracket: Bracket, scheme: Scheme) -> Bool {
+  match self {
+    :straddles(named, boundary) =>
+      named == bracket and bracket.straddles(boundary) and scheme.has_boundary(boundary)
+    :outside(named) => named == bracket and is_unused(bracket, scheme.brackets)
+  }
+}
+
+// The record at the index is at fault in the way that's given, and none before it is.
+pub spec fn RecordMisfit.is_true_of(self, records: [Bracket], scheme: Scheme) -> Bool {
+  0 <= @index < records.size
+    and @misfit.is_true_of(records[@index], scheme)
+    and not scheme.can_hold(records[@index])
+    and every record in records[..@index] { scheme.can_hold(record) }
 }

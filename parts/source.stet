@@ -33,6 +33,8 @@ pub fn Source.new(rows: [Row]) -> Source fails BadScheme | BadCount {
     faults.size > 0 and are_faults_of(faults, rows.map(row => row.bracket))
   }
 
+  claim if fails BadCount(problem) { problem.is_true_of(rows) }
+
   total = checked_total(rows)
   sorted = rows.sorted_by(row => row.bracket.first)
   brackets = sorted.map(row => row.bracket)
@@ -53,6 +55,8 @@ pub fn Source.tally(scheme: Scheme, records: [Bracket]) -> Source fails RecordMi
       row.count == records.count(record => row.bracket.contains(record))
     }
   }
+
+  claim if fails refusal { refusal.is_true_of(records, scheme) }
 
   var rows = empty_rows(scheme)
   for index, record in records {
@@ -77,6 +81,9 @@ pub fn Source.scheme(self) -> Scheme {
 pub fn Source.recode(self, scheme: Scheme) -> Source fails Misfit {
   claim succeeds == every row in @rows { row.count == 0 or scheme.can_hold(row.bracket) }
   claim if succeeds { result.is_recoding(self, scheme) }
+  claim if fails misfit {
+    any row in @rows { row.count > 0 and misfit.is_true_of(row.bracket, scheme) }
+  }
 
   var rows = empty_rows(scheme)
   for index, original in @rows {
@@ -97,6 +104,7 @@ fn empty_rows(scheme: Scheme) -> List<Row> {
 fn checked_total(rows: [Row]) -> Int fails BadCount {
   claim succeeds == has_valid_counts(rows)
   claim if succeeds { result == rows.sum(row => row.count) }
+  claim if fails problem { problem.is_true_of(rows) }
 
   if rows.first_where(row => row.count < 0) is some(row) { fail :negative(row) }
 
@@ -110,6 +118,13 @@ fn checked_total(rows: [Row]) -> Int fails BadCount {
 
 spec fn has_valid_counts(rows: [Row]) -> Bool {
   (every row in rows { row.count >= 0 }) and rows.sum(row => row.count) <= Int.max_value()
+}
+
+pub spec fn BadCount.is_true_of(self, rows: [Row]) -> Bool {
+  match self {
+    :negative(row) => rows.has(row) and row.count < 0
+    :total_too_large => rows.sum(row => row.count) > Int.max_value()
+  }
 }
 
 pub spec fn Source.has_brackets_of(self, scheme: Scheme) -> Bool {

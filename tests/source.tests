@@ -23,6 +23,7 @@ test "a total may be as large as an Int, and no larger" {
   largest = Source.new([row(0, 0, Int.max_value() - 1), row(1, 1, 1)])
   expect counts_of(largest.recode(Scheme.new([between(0, 1)]))) == [Int.max_value()]
   expect Source.new([row(0, 0, Int.max_value()), row(1, 1, 1)]) fails BadCount.total_too_large
+  expect "{BadCount.total_too_large}" == "the counts add up to more than 9223372036854775807"
 }
 
 test "counts are added up into wider brackets" {
@@ -65,7 +66,18 @@ test "recoding counts and tallying records both match the model" (sample: Table,
     expect source.recode(scheme).rows == expected
     expect Source.tally(scheme, records) == source.recode(scheme)
   } else {
-    expect source.recode(scheme) fails _
-    expect Source.tally(scheme, records) fails _
+    // The records are in the order of their rows, so each call stops at the same bracket.
+    index = try records.find_where(
+      record => not scheme.brackets.any(each => ruler.is_within(record, each))
+    )
+    _ = scheme.recode(records[index]) catch misfit {
+      refusal = RecordMisfit { index, misfit }
+      expect source.recode(scheme) fails named and named == misfit
+      expect Source.tally(scheme, records) fails named and named == refusal
+      expect scheme.recode_records(records) fails named and named == refusal
+      return
+    }
+
+    panic("a record that doesn't fit was recoded")
   }
 }
