@@ -22,13 +22,18 @@ spec fn could_fill(numbers: [Int], row: Row) -> Bool {
 
 spec fn is_in(number: Int, bracket: Bracket) -> Bool { bracket.first <= number <= bracket.last }
 
-// The true count is within the bounds, and it could be either of them.
+// The true count is within the bounds, and it could be either of them, or any count in between.
 pub spec fn Bounds.is_tight_for(self, rows: [Row], bracket: Bracket) -> Bool {
   (every truth: Truth {
     if truth.explains(rows) { @least <= truth.count_in(bracket) <= @most }
   })
-    and (any truth: Truth { truth.explains(rows) and truth.count_in(bracket) == @least })
-    and any truth: Truth { truth.explains(rows) and truth.count_in(bracket) == @most }
+    and is_possible(@least, rows, bracket)
+    and is_possible(@most, rows, bracket)
+    and every count in @least..@most { is_possible(count, rows, bracket) }
+}
+
+spec fn is_possible(count: Int, rows: [Row], bracket: Bracket) -> Bool {
+  any truth: Truth { truth.explains(rows) and truth.count_in(bracket) == count }
 }
 
 pub proof fn bounds_are_tight(source: Source, bracket: Bracket) {
@@ -68,17 +73,35 @@ proof fn sums_are_tight(bounds: Bounds, rows: [Row], bracket: Bracket) {
     if truth.explains(rows) { bounds.least <= truth.count_in(bracket) <= bounds.most }
   }
 
-  extremes_reach_the_sums(rows, bracket)
+  prove bounds.least <= bounds.most
+  prove every count in bounds.least..=bounds.most { is_possible(count, rows, bracket) } by {
+    count_is_reached(rows, bracket, count)
+  }
 }
 
-// Every record that can be outside the bracket is.
-spec fn emptiest(rows: [Row], bracket: Bracket) -> Truth {
-  Truth { numbers: rows.map(row => all_at(row, outside_if_possible(row.bracket, bracket))) }
+// A truth with this many records in the bracket. The last row puts in all that the others can
+// spare.
+spec fn truth_with(rows: [Row], bracket: Bracket, count: Int) -> Truth {
+  last = rows.last() else return Truth { numbers: [] }
+  others = rows[..rows.size - 1]
+  inside = share_of(last, others, bracket, count)
+  Truth {
+    numbers: truth_with(others, bracket, count - inside).numbers + [fill(last, bracket, inside)],
+  }
 }
 
-// Every record that can be inside the bracket is.
-spec fn fullest(rows: [Row], bracket: Bracket) -> Truth {
-  Truth { numbers: rows.map(row => all_at(row, inside_if_possible(row.bracket, bracket))) }
+spec fn share_of(row: Row, others: [Row], bracket: Bracket, count: Int) -> Int {
+  if bracket.overlaps(row.bracket) {
+    min(row.count, count - count_within(others, bracket))
+  } else {
+    0
+  }
+}
+
+// Numbers for a row's records, with this many of them in the bracket.
+spec fn fill(row: Row, bracket: Bracket, inside: Int) -> [Int] {
+  repeated(inside_if_possible(row.bracket, bracket), inside)
+    + repeated(outside_if_possible(row.bracket, bracket), row.count - inside)
 }
 
 spec fn outside_if_possible(own: Bracket, requested: Bracket) -> Int {
@@ -89,12 +112,27 @@ spec fn inside_if_possible(own: Bracket, requested: Bracket) -> Int {
   min(max(requested.first, own.first), own.last)
 }
 
-spec fn all_at(row: Row, number: Int) -> [Int] { range_list(0, row.count).map(_ => number) }
+spec fn repeated(number: Int, times: Int) -> [Int] { range_list(0, times).map(_ => number) }
 
-proof fn extremes_reach_the_sums(rows: [Row], bracket: Bracket) {
+proof fn count_is_reached(rows: [Row], bracket: Bracket, count: Int) {
   require every row in rows { row.count >= 0 }
-  claim emptiest(rows, bracket).explains(rows)
-  claim emptiest(rows, bracket).count_in(bracket) == count_within(rows, bracket)
-  claim fullest(rows, bracket).explains(rows)
-  claim fullest(rows, bracket).count_in(bracket) == count_overlapping(rows, bracket)
+  require count_within(rows, bracket) <= count <= count_overlapping(rows, bracket)
+  claim truth_with(rows, bracket, count).explains(rows)
+  claim truth_with(rows, bracket, count).count_in(bracket) == count
+
+  if rows.last() is some(last) {
+    spec others = rows[..rows.size - 1]
+    spec inside = share_of(last, others, bracket, count)
+    prove count_within(others, bracket) <= count_overlapping(others, bracket)
+    count_is_reached(others, bracket, count - inside)
+    row_is_filled(last, bracket, inside)
+  }
+}
+
+proof fn row_is_filled(row: Row, bracket: Bracket, inside: Int) {
+  require 0 <= inside <= row.count
+  require inside == 0 or bracket.overlaps(row.bracket)
+  require inside == row.count or not bracket.contains(row.bracket)
+  claim could_fill(fill(row, bracket, inside), row)
+  claim fill(row, bracket, inside).count(number => is_in(number, bracket)) == inside
 }
