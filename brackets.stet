@@ -4,7 +4,7 @@ pub module
 
 part parts/scheme, parts/faults, parts/records, parts/source, parts/common, parts/boundaries
 part parts/bounds
-part proofs/common, proofs/boundaries, proofs/bounds
+part proofs/common, proofs/boundaries, proofs/bounds, proofs/recoding
 
 must not panic
 
