@@ -52,15 +52,17 @@ fn merge_overlaps(sorted: [Bracket]) -> Scheme {
 
   var merged: List<Bracket> = [sorted[0]]
   for at in 1..sorted.size {
-    invariant is_unbroken(merged)
     invariant merged[merged.size - 1].first <= sorted[at - 1].first
     invariant every bracket in sorted[..at] {
       any common in merged { common.contains(bracket) }
     }
 
+    // No cut is missed.
     invariant every common in merged { is_indivisible(common, sorted) or is_unused(common, sorted) }
+
+    // No cut is made without a reason.
     invariant every common in merged { starts_at_an_end(common, sorted) }
-    invariant merged[0].first == sorted[0].first
+
     invariant any bracket in sorted { bracket.last == merged[merged.size - 1].last }
 
     next = sorted[at]

@@ -79,7 +79,8 @@ fn find_faults(sorted: [Bracket]) -> List<Fault> {
     invariant every bracket in sorted[..at] { bracket.last <= highest.last }
     invariant every fault in faults { fault.is_real(sorted) }
     invariant every fault in faults { fault.position() <= sorted[at - 1].first }
-    invariant are_in_order(faults)
+
+    // Every number so far that's missing or repeated has been listed.
     invariant every number: Int {
       if sorted[0].first <= number <= highest.last {
         is_covered(number, sorted) or has_gap_at(faults, number)

@@ -74,8 +74,6 @@ proof fn boundary_or_straddled(scheme: Scheme, boundary: Int) {
   require boundary > Int.min_value() and scheme.reaches(boundary)
   claim scheme.has_boundary(boundary)
     != any bracket in scheme.brackets { bracket.straddles(boundary) }
-
-  prove scheme.span().has(boundary) or scheme.span().has(boundary - 1)
 }
 
 proof fn shared_boundary_is_clean(sources: [Source], schemes: [Scheme], boundary: Int) {
@@ -85,13 +83,6 @@ proof fn shared_boundary_is_clean(sources: [Source], schemes: [Scheme], boundary
 
   schemes_have_the_same_brackets(sources, schemes)
   prove schemes[0].has_boundary(boundary)
-  prove any bracket in brackets_of(sources) { bracket.ends_at(boundary) }
-  prove every scheme in schemes { scheme.reaches(boundary) }
-  prove every scheme in schemes {
-    every bracket in scheme.brackets { not bracket.straddles(boundary) }
-  } by {
-    boundary_or_straddled(scheme, boundary)
-  }
 }
 
 proof fn clean_cut_is_shared(sources: [Source], schemes: [Scheme], boundary: Int) {
@@ -99,7 +90,6 @@ proof fn clean_cut_is_shared(sources: [Source], schemes: [Scheme], boundary: Int
   require every scheme in schemes { scheme.reaches(boundary) }
   claim every scheme in schemes { scheme.has_boundary(boundary) }
 
-  schemes_have_the_same_brackets(sources, schemes)
   prove every scheme in schemes { scheme.has_boundary(boundary) } by {
     boundary_or_straddled(scheme, boundary)
   }
@@ -116,6 +106,4 @@ proof fn members_settle_an_ascending_list(a: [Int], b: [Int]) {
   require is_strictly_ascending(a) and is_strictly_ascending(b)
   require (every number in a { b.has(number) }) and every number in b { a.has(number) }
   claim a == b
-
-  same_members_sorted(a, b, (x, y) => x < y)
 }

@@ -73,7 +73,6 @@ proof fn sums_are_tight(bounds: Bounds, rows: [Row], bracket: Bracket) {
     if truth.explains(rows) { bounds.least <= truth.count_in(bracket) <= bounds.most }
   }
 
-  prove bounds.least <= bounds.most
   prove every count in bounds.least..=bounds.most { is_possible(count, rows, bracket) } by {
     count_is_reached(rows, bracket, count)
   }
@@ -123,7 +122,6 @@ proof fn count_is_reached(rows: [Row], bracket: Bracket, count: Int) {
   if rows.last() is some(last) {
     spec others = rows[..rows.size - 1]
     spec inside = share_of(last, others, bracket, count)
-    prove count_within(others, bracket) <= count_overlapping(others, bracket)
     count_is_reached(others, bracket, count - inside)
     row_is_filled(last, bracket, inside)
   }

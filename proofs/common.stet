@@ -73,7 +73,6 @@ proof fn same_first_brackets(a: Scheme, b: Scheme, count: Int) {
     same_first_brackets(a, b, count - 1)
     spec in_a = a.brackets[count - 1]
     spec in_b = b.brackets[count - 1]
-    prove in_a.first == in_b.first
     prove if in_a.last < in_b.last {
       a.has_boundary(in_a.last + 1) and not b.has_boundary(in_a.last + 1)
     }

@@ -41,12 +41,10 @@ proof fn recoding_has_true_counts(recoded: Source, source: Source, scheme: Schem
       if truth.explains(source.rows) { truth.count_in(row.bracket) == row.count }
     }
   } by {
-    prove scheme.brackets.has(row.bracket)
     prove every own in source.rows {
       own.count == 0 or row.bracket.contains(own.bracket) == row.bracket.overlaps(own.bracket)
     }
 
-    prove count_overlapping(source.rows, row.bracket) == row.count
     sums_are_tight(Bounds { least: row.count, most: row.count }, source.rows, row.bracket)
   }
 }
