@@ -13,13 +13,17 @@
 1. Brackets with a gap or an overlap are never accepted, and sound ones are never refused.
 2. Recoding never loses or invents a record: each source's total stays exactly what it was.
 3. A record only goes into a bracket that holds the whole of its own. It's never placed by a guess.
-4. Every source fits the common brackets, and they're as fine as that allows.
+4. Every source fits the common brackets, and they're as fine as that allows. They have every shared
+   boundary, and don't depend on the order of the sources.
 5. An open-ended bracket stays open.
 6. The true count is never outside the reported bounds, and each bound could really be the count.
+7. What a refusal names is really at fault, and a list of gaps and overlaps leaves none out.
 
 ## Other rules that a user would notice
 - A bracket that reaches the smallest or the largest Int is open at that end.
 - An empty row still shapes the common brackets, so they depend on the sources' brackets alone.
 - Where only some sources cover a range, the common brackets keep their boundaries there, although
   `shared_boundaries` doesn't list those.
+- A source with both a bad count and a gap or an overlap is refused for the count.
+- A record that straddles several boundaries is refused for the lowest.
 - Counts are whole numbers. Weighted counts have to be scaled first.

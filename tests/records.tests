@@ -18,6 +18,11 @@ test "a record that straddles a boundary is refused, however slightly it does" {
   expect adults().recode(Bracket.at_most(17)) fails :outside(_)
 }
 
+test "a record that straddles several boundaries is refused for the lowest" {
+  expect adults().recode(between(30, 70)) fails :straddles(_, 35)
+  expect adults().recode(Bracket.any_number()) fails :straddles(_, 18)
+}
+
 test "an open record doesn't fit a closed bracket" {
   scheme = Scheme.new([between(65, 120)])
   expect scheme.recode(Bracket.at_least(65)) fails :straddles(_, 121)

@@ -19,6 +19,10 @@ test "a negative count is refused" {
   expect "{BadCount.negative(row(25, 34, -1))}" == "the count for 25 to 34 is negative: -1"
 }
 
+test "a bad count is reported ahead of a gap" {
+  expect Source.new([row(18, 24, 5), row(30, 34, -1)]) fails BadCount.negative(_)
+}
+
 test "a total may be as large as an Int, and no larger" {
   largest = Source.new([row(0, 0, Int.max_value() - 1), row(1, 1, 1)])
   expect counts_of(largest.recode(Scheme.new([between(0, 1)]))) == [Int.max_value()]
