@@ -62,23 +62,51 @@ No call does much more work than sorting its input. A test that runs them on 1.6
 million records takes about 2 seconds and 160 MB.
 
 ## What's proved
+**Checking**
 - Brackets are accepted exactly when there's at least one, with no gap or overlap. A source also
   needs counts that aren't negative, and whose total fits in an Int.
+- When brackets are refused, each listed gap is real and runs from one bracket to the next, and each
+  listed overlap is between two of the given brackets. They're in ascending order, and every number
+  that's missing or repeated is in one of them (parts/faults.stet).
+- When counts are refused, the row that's named is a given one with a negative count, or the total
+  really is too large. A source with faults of both kinds is refused for just one kind.
+
+**Recoding**
 - Recoding keeps each source's total, and each new count is that of the rows or records that lie
-  wholly in its bracket.
+  wholly in its bracket. Whatever numbers a source's records really had, each of its recoded or
+  harmonized counts is the true one (proofs/recoding.stet).
 - A record is recoded exactly when one bracket holds the whole of its own, and it gets that bracket.
   So an open-ended record only ever gets an open-ended bracket.
+- A refusal names the first record that doesn't fit, or for a source, a row that has records and
+  doesn't fit. Either it really lies outside the scheme, or the boundary that's named is one of the
+  scheme's and it has numbers on both sides.
+
+**The common brackets**
 - Any one or more sources can be harmonized. The common brackets hold every source's brackets and
-  reach no further, and none that a source uses could be cut without cutting a source's bracket.
-- The shared boundaries are exactly those that every scheme has.
-- Whatever numbers the records really had, the true count is within the bounds. For each bound, there
-  are numbers that the records could have had which give exactly that count (proofs/bounds.stet).
-- No call panics.
+  reach no further. They're cut exactly where a source's bracket starts or stops and none carries
+  on, so a range between the sources becomes a single bracket.
+- They don't depend on the counts. In any order, the sources get the same common brackets, and each
+  gets the same counts (proofs/common.stet).
+- The shared boundaries are exactly those that every scheme has, and each is a boundary of the
+  common brackets. Those only have others where some source doesn't reach, so for sources that cover
+  the same range, the two lists are the same (proofs/boundaries.stet).
+
+**Bounds**
+- Whatever numbers the records really had, the true count is within the bounds. For each bound, and
+  each count between them, there are numbers that the records could have had which give exactly that
+  count (proofs/bounds.stet). That's for one bracket at a time, and pooled sources are taken to
+  count different records.
+
+No call panics. The proofs assume that Stet's standard library keeps its claims, and that memory
+doesn't run out. None of them rests on a call checking its own answer at run time.
 
 ## What's only tested
-- What a failure says: which gaps and overlaps are listed, and which record or boundary is named.
-- That a range between the sources, which none of them covers, becomes a single bracket.
-- That every count between the two bounds is possible too.
-- How values print, and speed.
+- That a bracket which overlaps several earlier ones is listed once, with the one that reaches
+  highest.
+- Which row or boundary a refusal names when several are at fault, and that a bad count is reported
+  ahead of a gap.
+- How values and refusals print, `Bounds.is_exact`, and speed.
 
-The tests compare the package with a model that treats each bracket as a set of numbers.
+The tests compare the package with a model that treats each bracket as a set of numbers. They try
+each generated input with small ends, negative ones and ones at the limits of Int, and
+tests/counts.tests adds counts up to the largest Int.
