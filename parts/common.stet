@@ -52,6 +52,9 @@ fn merge_overlaps(sorted: [Bracket]) -> Scheme {
 
   var merged: List<Bracket> = [sorted[0]]
   for at in 1..sorted.size {
+    // The brackets so far are a scheme. The prover can find this, but only by a long search.
+    invariant is_unbroken(merged)
+
     invariant merged[merged.size - 1].first <= sorted[at - 1].first
     invariant every bracket in sorted[..at] {
       any common in merged { common.contains(bracket) }
@@ -63,6 +66,8 @@ fn merge_overlaps(sorted: [Bracket]) -> Scheme {
     // No cut is made without a reason.
     invariant every common in merged { starts_at_an_end(common, sorted) }
 
+    // They reach no further than the given brackets.
+    invariant merged[0].first == sorted[0].first
     invariant any bracket in sorted { bracket.last == merged[merged.size - 1].last }
 
     next = sorted[at]
