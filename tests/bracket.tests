@@ -14,6 +14,12 @@ test "a bracket that holds no numbers is refused" {
   expect "{EmptyBracket { from: 25, to: 24 }}" == "the bracket from 25 to 24 holds no numbers"
 }
 
+test "a refusal doesn't say that 24 to 24 is empty, since that holds 24" {
+  expect Bracket.between(24, 24) succeeds
+  expect Bracket.from_until(24, 24) fails empty
+    and "{empty}" == "the bracket from 24 to under 24 holds no numbers"
+}
+
 test "an open end has no limit" {
   expect Bracket.at_least(65).low() == 65 and Bracket.at_least(65).high() is none
   expect Bracket.at_most(17).low() is none and Bracket.at_most(17).high() == 17
