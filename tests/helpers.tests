@@ -12,7 +12,7 @@ pub type Shape = closed(End, End) | open_above(End) | open_below(End) | open_bot
 // A ruler says which number each End stands for. A generated test tries its input on all of them.
 pub type Ruler = small | around_zero | lowest | highest | spread
 
-fn Ruler.number_at(self, end: End) -> Int {
+pub fn Ruler.number_at(self, end: End) -> Int {
   match self {
     :small => end
     :around_zero => end - 4

@@ -1,0 +1,38 @@
+// No claim covers what's printed, so these read it back as a person would, and see that it's true.
+import brackets { Bracket }
+import ./helpers { End, Ruler, Shape }
+
+fn number_in(word: Str) -> Int { word.to_int() else panic("{word} isn't a number") }
+
+// The numbers that a label such as "18 to 24" stands for, of those on the ruler.
+fn numbers_meant_by(label: Str, ruler: Ruler) -> List<Int> {
+  ruler.numbers().filter(number => match label.words().list() {
+    ["any", "number"] => true
+    [low, "and", "over"] => number >= number_in(low)
+    [high, "and", "under"] => number <= number_in(high)
+    [low, "to", "under", limit] => number_in(low) <= number < number_in(limit)
+    [low, "to", high] => number_in(low) <= number <= number_in(high)
+    [only] => number == number_in(only)
+    else => panic("can't read the label {label}")
+  })
+}
+
+test "a bracket's label stands for just its numbers" (shape: Shape) {
+  ruler = each(Ruler.all)
+  bracket = ruler.bracket(shape)
+  expect numbers_meant_by("{bracket}", ruler) == ruler.members(bracket)
+}
+
+test "a bracket that's said to be empty is so, and has the ends that were given" {
+  ruler = each(Ruler.all)
+  from = ruler.number_at(End(each(0..=7)))
+  to = ruler.number_at(End(each(0..=7)))
+  includes_to = each(true, false)
+
+  _ = (if includes_to { Bracket.between(from, to) } else { Bracket.from_until(from, to) }) catch e {
+    message = "{e}"
+    label = try message.strip_prefix("the bracket from ")?.strip_suffix(" holds no numbers")
+    expect numbers_meant_by(label, ruler).is_empty()
+    expect label.words().filter_map(word => word.to_int()) == [from, to]
+  }
+}
