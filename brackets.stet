@@ -17,11 +17,16 @@ pub type Bracket { first: Int, last: Int } where first <= last
 
 Bracket is Equal
 
-// The ends that were given leave no number between them.
+// The ends that were given leave no number between them. They're only equal if `to` was left out of
+// the bracket, as it is by `from_until`.
 pub data EmptyBracket { from: Int, to: Int }
 
 EmptyBracket is Shown {
-  fn text(self) -> Text { "the bracket from {@from} to {@to} holds no numbers" }
+  fn text(self) -> Text {
+    // A plain "24 to 24" would hold 24. Ends that are backwards hold nothing on either reading.
+    end = if @from == @to { "under {@to}" } else { "{@to}" }
+    "the bracket from {@from} to {end} holds no numbers"
+  }
 }
 
 // Both ends are included, so "18 to 24" is `between(18, 24)`.
