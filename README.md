@@ -66,8 +66,8 @@ million records takes about 2 seconds and 160 MB.
 - Brackets are accepted exactly when there's at least one, with no gap or overlap. A source also
   needs counts that aren't negative, and whose total fits in an Int.
 - When brackets are refused, each listed gap is real and runs from one bracket to the next, and each
-  listed overlap is between two of the given brackets. They're in ascending order, and every number
-  that's missing or repeated is in one of them (parts/faults.stet).
+  listed overlap is between two of the given brackets. They're in ascending order, with no gap twice.
+  Every number that's missing or repeated is in one of them (parts/faults.stet).
 - When counts are refused, the row that's named is a given one with a negative count, or the total
   really is too large. A source with faults of both kinds is refused for just one kind.
 

@@ -52,8 +52,15 @@ spec fn has_overlap_at(faults: [Fault], number: Int) -> Bool {
   }
 }
 
+// Only overlaps can start at the same number, so no gap is listed twice.
 spec fn are_in_order(faults: [Fault]) -> Bool {
-  every i in 1..faults.size { faults[i - 1].position() <= faults[i].position() }
+  every i in 1..faults.size {
+    if faults[i - 1] is :overlap(_, _) and faults[i] is :overlap(_, _) {
+      faults[i - 1].position() <= faults[i].position()
+    } else {
+      faults[i - 1].position() < faults[i].position()
+    }
+  }
 }
 
 // The smallest number that's missing or repeated.

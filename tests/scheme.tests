@@ -49,7 +49,8 @@ test "the faults name exactly the numbers that are missing or repeated" (shapes:
 
   for number in ruler.numbers() {
     is_missing = not held.has(number) and held.any(n => n < number) and held.any(n => n > number)
-    expect is_missing == faults.any(fault => fault is :gap(gap) and gap.has(number))
+    gap_count = faults.count(fault => fault is :gap(gap) and gap.has(number))
+    expect gap_count == if is_missing { 1 } else { 0 }
 
     is_repeated = held.count(n => n == number) > 1
     expect is_repeated
