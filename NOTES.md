@@ -17,13 +17,16 @@
    boundary, and don't depend on the order of the sources.
 5. An open-ended bracket stays open.
 6. The true count is never outside the reported bounds, and each bound could really be the count.
-7. What a refusal names is really at fault, and a list of gaps and overlaps leaves none out.
+7. What a refusal says is true, and what it names is really at fault. A list of gaps and overlaps
+   has every gap once, and names every bracket that overlaps another.
 
 ## Other rules that a user would notice
 - A bracket that reaches the smallest or the largest Int is open at that end.
 - An empty row still shapes the common brackets, so they depend on the sources' brackets alone.
 - Where only some sources cover a range, the common brackets keep their boundaries there, although
   `shared_boundaries` doesn't list those.
+- Not every overlapping pair is listed. A bracket that overlaps several earlier ones is listed once,
+  with the one that reaches highest, so removing that one may bring another overlap to light.
 - A source with both a bad count and a gap or an overlap is refused for the count.
 - A record that straddles several boundaries is refused for the lowest.
 - Counts are whole numbers. Weighted counts have to be scaled first.

@@ -2,7 +2,8 @@
 
 part of brackets
 
-// Each of the faults is real, they're in ascending order, and no gap or overlap is left out.
+// Each of the faults is real, and they're in ascending order. They take in every number that's
+// missing or repeated, and name every bracket that overlaps another, though not every such pair.
 pub spec fn are_faults_of(faults: [Fault], brackets: [Bracket]) -> Bool {
   (every fault in faults { fault.is_real(brackets) })
     and are_in_order(faults)
@@ -10,8 +11,11 @@ pub spec fn are_faults_of(faults: [Fault], brackets: [Bracket]) -> Bool {
     and (every number: Int {
       if is_missing(number, brackets) { has_gap_at(faults, number) }
     })
-    and every number: Int {
+    and (every number: Int {
       if is_repeated(number, brackets) { has_overlap_at(faults, number) }
+    })
+    and every bracket in brackets {
+      if is_overlapped(bracket, brackets) { has_overlap_with(faults, bracket) }
     }
 }
 
@@ -42,6 +46,12 @@ spec fn is_repeated(number: Int, brackets: [Bracket]) -> Bool {
   brackets.count(bracket => bracket.first <= number <= bracket.last) > 1
 }
 
+// It overlaps a different bracket, or it was given twice.
+spec fn is_overlapped(bracket: Bracket, brackets: [Bracket]) -> Bool {
+  brackets.count_of(bracket) > 1
+    or any other in brackets { other != bracket and other.overlaps(bracket) }
+}
+
 spec fn has_gap_at(faults: [Fault], number: Int) -> Bool {
   any fault in faults { fault is :gap(missing) and missing.has(number) }
 }
@@ -49,6 +59,12 @@ spec fn has_gap_at(faults: [Fault], number: Int) -> Bool {
 spec fn has_overlap_at(faults: [Fault], number: Int) -> Bool {
   any fault in faults {
     fault is :overlap(earlier, later) and earlier.has(number) and later.has(number)
+  }
+}
+
+spec fn has_overlap_with(faults: [Fault], bracket: Bracket) -> Bool {
+  any fault in faults {
+    fault is :overlap(earlier, later) and (earlier == bracket or later == bracket)
   }
 }
 

@@ -91,6 +91,13 @@ fn find_faults(sorted: [Bracket]) -> List<Fault> {
       if is_repeated(number, sorted[..at]) { has_overlap_at(faults, number) }
     }
 
+    // A bracket that hasn't been named overlaps none so far, and only the highest still could.
+    invariant every bracket in sorted[..at] {
+      has_overlap_with(faults, bracket)
+        or (not is_overlapped(bracket, sorted[..at])
+          and (bracket == highest or bracket.last < sorted[at - 1].first))
+    }
+
     next = sorted[at]
     if next.first <= highest.last {
       faults.push(:overlap(highest, next))

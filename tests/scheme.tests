@@ -33,6 +33,12 @@ test "there's no gap between two brackets that a wider one covers" {
     == [:overlap(wide, between(10, 19)), :overlap(wide, between(50, 59))]
 }
 
+test "every bracket that overlaps another is named, though not every pair" {
+  wide = between(0, 99)
+  expect faults_of([wide, between(10, 50), between(20, 30)])
+    == [:overlap(wide, between(10, 50)), :overlap(wide, between(20, 30))]
+}
+
 test "the ends of Int's range don't overflow" {
   lowest = Bracket.exactly(Int.min_value())
   highest = Bracket.exactly(Int.max_value())
