@@ -97,6 +97,7 @@ million records takes about 2 seconds and 160 MB.
   each count between them, there are numbers that the records could have had which give exactly that
   count (proofs/bounds.stet). That's for one bracket at a time, and pooled sources are taken to
   count different records.
+- `is_exact` is true just when the records could have given only one count.
 
 No call panics. The proofs assume that Stet's standard library keeps its claims, and that memory
 doesn't run out. None of them rests on a call checking its own answer at run time.
@@ -106,7 +107,7 @@ doesn't run out. None of them rests on a call checking its own answer at run tim
   highest.
 - Which row or boundary a refusal names when several are at fault, and that a bad count is reported
   ahead of a gap.
-- How values and refusals print, `Bounds.is_exact`, and speed.
+- How values and refusals print, and speed.
 
 The tests compare the package with a model that treats each bracket as a set of numbers. They try
 each generated input with small ends, negative ones and ones at the limits of Int, and

@@ -53,6 +53,14 @@ pub proof fn pooled_bounds_are_tight(sources: [Source], bracket: Bracket) {
   }
 }
 
+// A count is called exact just when the records couldn't have given any other.
+pub proof fn exact_means_known(bounds: Bounds, rows: [Row], bracket: Bracket) {
+  require bounds.is_tight_for(rows, bracket)
+  claim bounds.is_exact() == every truth: Truth {
+    if truth.explains(rows) { truth.count_in(bracket) == bounds.least }
+  }
+}
+
 pub spec fn rows_of(sources: [Source]) -> [Row] { sources.flat_map(source => source.rows) }
 
 proof fn sums_can_be_pooled(sources: [Source], bracket: Bracket) {

@@ -1,5 +1,5 @@
 // No claim covers what's printed, so these read it back as a person would, and see that it's true.
-import brackets { Bracket }
+import brackets { Bounds, Bracket }
 import ./helpers { End, Ruler, Shape }
 
 fn number_in(word: Str) -> Int { word.to_int() else panic("{word} isn't a number") }
@@ -34,5 +34,20 @@ test "a bracket that's said to be empty is so, and has the ends that were given"
     label = try message.strip_prefix("the bracket from ")?.strip_suffix(" holds no numbers")
     expect numbers_meant_by(label, ruler).is_empty()
     expect label.words().filter_map(word => word.to_int()) == [from, to]
+  }
+}
+
+test "printed bounds give both ends, and say exactly only when there's one count" {
+  counts = [0, 1, 2, 40, Int.max_value() - 1, Int.max_value()]
+  a = each(counts)
+  b = each(counts)
+  bounds = Bounds { least: min(a, b), most: max(a, b) }
+  text = "{bounds}"
+
+  match text.words().list() {
+    ["exactly", count] => expect number_in(count) == a and a == b
+    ["between", least, "and", most] =>
+      expect Bounds { least: number_in(least), most: number_in(most) } == bounds and a != b
+    else => panic("can't read the bounds {text}")
   }
 }
