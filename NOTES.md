@@ -8,6 +8,10 @@
   own range, so it counts 0 there, which says nothing about the population that it was drawn from.
 - **Is a gap an error?** Yes, as an overlap is: it may be a row that was lost. A row with a count of
   0 says that the range is really empty.
+- **Will there be thousands of sources with different ranges?** `harmonize` gives each a row for
+  every common bracket, so that their rows line up, and its memory then grows with the square of
+  their number. Giving each just the brackets in its own range would end that, but callers could no
+  longer read one index across all of them.
 
 ## Rules that must always hold
 1. Brackets with a gap or an overlap are never accepted, and sound ones are never refused.

@@ -58,17 +58,22 @@ between "18 to 24" and "25 to 34". A **Scheme** is a set of brackets with no gap
   `scheme().span()` before you compare their counts.
 - If your table is labeled "0–10, 10–20", decide which bracket has 10. With `between`, it's an overlap.
 
-No call does much more work than sorting its input. A test that runs them on 1.6 million rows and 3
-million records takes about 2 seconds and 160 MB.
+No call but `harmonize` does much more work than sorting its input. A test that runs them on 1.6
+million rows, 3 million records and 100,000 sources takes about 2 seconds and 170 MB.
+
+`harmonize` gives every source a row for every common bracket, at 24 bytes each. If the sources
+cover one range, that's no more rows than they had. If they don't, it can be far more: 8,000 sources
+that each have a bracket of their own take 1.5 GB. In that case, pass all of their brackets to
+`Scheme.finest_for`, and call `source.recode` on one at a time.
 
 ## What's proved
 **Checking**
 - Brackets are accepted exactly when there's at least one, with no gap or overlap. A source also
   needs counts that aren't negative, and whose total fits in an Int.
 - When brackets are refused, each listed gap is real and runs from one bracket to the next, and each
-  listed overlap is between two of the given brackets. They're in ascending order, with no gap twice.
-  Every number that's missing or repeated is in one of them, and every bracket that overlaps another
-  is named, though not every such pair (parts/faults.stet).
+  listed overlap is between two of the given brackets. They're in ascending order, with no gap
+  twice. Every number that's missing or repeated is in one of them, and every bracket that overlaps
+  another is named, though not every such pair (parts/faults.stet).
 - When counts are refused, the row that's named is a given one with a negative count, or the total
   really is too large. A source with faults of both kinds is refused for just one kind.
 

@@ -6,6 +6,8 @@ part of brackets
 pub data Harmonized { scheme: Scheme, sources: List<Source> }
 
 // Recodes every source into the common brackets. It fails only if there are no sources.
+// Each gets a row for every common bracket, so many sources with different ranges take a lot of
+// room.
 pub fn harmonize(sources: [Source]) -> Harmonized fails BadScheme {
   claim never panics
   claim terminates

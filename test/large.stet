@@ -18,7 +18,36 @@ fn even_source(width: Int) -> Source {
   }))
 }
 
+// The sources cover one range, so the result is no larger than they are.
+fn verify_many_sources() {
+  sources = List.filled_by(100_000, i => Source.new([
+    Row { bracket: Bracket.between(0, i), count: 1 },
+    Row { bracket: Bracket.between(i + 1, range_size - 1), count: 2 },
+    Row { bracket: Bracket.at_least(range_size), count: 4 },
+  ]))
+
+  shared = shared_boundaries(sources.map(source => source.scheme()))
+  verify("shared_boundaries", shared == [0, range_size])
+  common = harmonize(sources)
+  verify("harmonize", common.sources.all(source => source.rows.map(row => row.count) == [3, 4]))
+  verify("pooled_bounds", pooled_bounds(sources, Bracket.at_least(range_size)).least == 400_000)
+}
+
+// Each bracket is given twice, and there's a gap after it.
+fn verify_many_faults() {
+  brackets = List.filled_by(500_000, i => Bracket.exactly(i * 7919 % 250_000 * 2))
+  _ = Scheme.new(brackets) catch e {
+    verify("Scheme.new", "{e}".split(';').count() == 499_999)
+    return
+  }
+
+  fail WrongAnswer { call: "Scheme.new" }
+}
+
 fn main() {
+  verify_many_sources()
+  verify_many_faults()
+
   threes = even_source(3)
   fives = even_source(5)
   both: List<Source> = [threes, fives]
