@@ -8,6 +8,9 @@
   own range, so it counts 0 there, which says nothing about the population that it was drawn from.
 - **Is a gap an error?** Yes, as an overlap is: it may be a row that was lost. A row with a count of
   0 says that the range is really empty.
+- **Does an open bracket have to stay open if it has no records?** It does in the common brackets.
+  But `source.recode` takes an empty "65 and over" into a caller's scheme that stops at 120, since
+  no count can come out wrong. The alternative is to refuse that.
 - **Will there be thousands of sources with different ranges?** `harmonize` gives each a row for
   every common bracket, so that their rows line up, and its memory then grows with the square of
   their number. Giving each just the brackets in its own range would end that, but callers could no
@@ -19,7 +22,7 @@
 3. A record only goes into a bracket that holds the whole of its own. It's never placed by a guess.
 4. Every source fits the common brackets, and they're as fine as that allows. They have every shared
    boundary, and don't depend on the order of the sources.
-5. An open-ended bracket stays open.
+5. An open-ended record only goes into an open bracket, and the common brackets keep every open end.
 6. The true count is never outside the reported bounds, and each bound could really be the count.
 7. What a refusal says is true, and what it names is really at fault. A list of gaps and overlaps
    has every gap once, and names every bracket that overlaps another.

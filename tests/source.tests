@@ -1,4 +1,6 @@
-import brackets { BadCount, BadScheme, Bracket, Misfit, RecordMisfit, Row, Scheme, Source }
+import brackets {
+  BadCount, BadScheme, Bracket, Misfit, RecordMisfit, Row, Scheme, Source, harmonize,
+}
 import ./helpers { Layout, Ruler, Table, between, counts_of, row }
 
 test "rows are put in order, and keep their counts" {
@@ -43,6 +45,16 @@ test "a row is neither split nor dropped, unless it's empty" {
 
   sparse = Source.new([row(18, 24, 40), row(25, 34, 0), row(35, 44, 0)])
   expect counts_of(sparse.recode(scheme)) == [40, 0]
+}
+
+test "an open row can be recoded into closed brackets only if it's empty" {
+  closed = Scheme.new([between(18, 64), between(65, 120)])
+  occupied = Source.new([row(18, 64, 5), Row { bracket: Bracket.at_least(65), count: 1 }])
+  expect occupied.recode(closed) fails Misfit.straddles(_, 121)
+
+  empty = Source.new([row(18, 64, 5), Row { bracket: Bracket.at_least(65), count: 0 }])
+  expect empty.recode(closed).rows == [row(18, 64, 5), row(65, 120, 0)]
+  expect harmonize([empty]).scheme.span() == Bracket.at_least(18)
 }
 
 test "records are tallied, and one that straddles a boundary is named" {
