@@ -5,9 +5,8 @@ part of brackets
 // The common brackets, and each source recoded into them, in the order that they were given.
 pub data Harmonized { scheme: Scheme, sources: List<Source> }
 
-// Recodes every source into the common brackets. It fails only if there are no sources.
-// Each gets a row for every common bracket, so many sources with different ranges take a lot of
-// room.
+// Recodes every source into the common brackets. It fails only if there are no sources. Each gets
+// a row for every common bracket, so many sources with different ranges take a lot of memory.
 pub fn harmonize(sources: [Source]) -> Harmonized fails BadScheme {
   claim never panics
   claim terminates

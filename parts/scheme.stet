@@ -73,6 +73,8 @@ fn find_faults(sorted: [Bracket]) -> List<Fault> {
   for at in 1..sorted.size {
     // No fault has been found exactly when the brackets so far follow on from each other.
     invariant faults.is_empty() == is_unbroken(sorted[..at])
+
+    // While there's none, comparing with the highest is comparing with the neighbor.
     invariant if faults.is_empty() { highest == sorted[at - 1] }
 
     invariant sorted[..at].has(highest)
@@ -80,13 +82,14 @@ fn find_faults(sorted: [Bracket]) -> List<Fault> {
     invariant every fault in faults { fault.is_real(sorted) }
     invariant every fault in faults { fault.position() <= sorted[at - 1].first }
 
-    // Every number so far that's missing or repeated has been listed.
+    // Every number so far that's missing has been listed.
     invariant every number: Int {
       if sorted[0].first <= number <= highest.last {
         is_covered(number, sorted) or has_gap_at(faults, number)
       }
     }
 
+    // So has every one that's repeated.
     invariant every number: Int {
       if is_repeated(number, sorted[..at]) { has_overlap_at(faults, number) }
     }
