@@ -1,20 +1,7 @@
 # Notes
 
 ## Open questions about the spec
-- **Do two sources count the same people?** The spec speaks of each source's own total, so they're
-  taken to count different records. One source's counts never narrow another's bounds.
-- **What if the sources cover different ranges?** Dropping the part that only some of them cover
-  would change a total, so the common brackets span them all. A source has no records outside its
-  own range, so it counts 0 there, which says nothing about the population that it was drawn from.
-- **Is a gap an error?** Yes, as an overlap is: it may be a row that was lost. A row with a count of
-  0 says that the range is really empty.
-- **Does an open bracket have to stay open if it has no records?** It does in the common brackets.
-  But `source.recode` takes an empty "65 and over" into a caller's scheme that stops at 120, since
-  no count can come out wrong. The alternative is to refuse that.
-- **Will there be thousands of sources with different ranges?** `harmonize` gives each a row for
-  every common bracket, so that their rows line up, and its memory then grows with the square of
-  their number. Giving each just the brackets in its own range would end that, but callers could no
-  longer read one index across all of them.
+None.
 
 ## Rules that must always hold
 1. Brackets with a gap or an overlap are never accepted, and sound ones are never refused.
@@ -26,8 +13,22 @@
 6. The true count is never outside the reported bounds, and each bound could really be the count.
 7. What a refusal says is true, and what it names is really at fault. A list of gaps and overlaps
    has every gap once, and names every bracket that overlaps another.
+8. Whatever numbers the records really had, the true count, base, share and median are within what a
+   comparison reports, and each reported end could really happen. A share's count and base come from
+   the same numbers, and numbers that leave the base empty give no share and no median.
+9. A comparison never shows a count for a bracket that a source didn't cover, and always marks one
+   that it covered in part. A source covers its lowest bracket to its highest, empty rows included.
+10. A comparison never fails, and its work grows with the rows plus the cells, never with the counts.
 
 ## Other rules that a user would notice
+- Sources count different records, so one source's counts never narrow another's bounds.
+- A gap is refused, since it may be a row that was lost. A row with a count of 0 says that the range
+  is really empty.
+- Every call but `compare` counts 0 outside a source's range, and the common brackets span all of
+  the sources' ranges.
+- An empty open row may be recoded into closed brackets, such as "65 and over" into a scheme that
+  stops at 120.
+- Harmonized sources' rows always line up, whatever that costs in memory.
 - A bracket that reaches the smallest or the largest Int is open at that end.
 - An empty row still shapes the common brackets, so they depend on the sources' brackets alone.
 - Where only some sources cover a range, the common brackets keep their boundaries there, although
@@ -37,3 +38,6 @@
 - A source with both a bad count and a gap or an overlap is refused for the count.
 - A record that straddles several boundaries is refused for the lowest.
 - Counts are whole numbers. Weighted counts have to be scaled first.
+- A comparison takes names as they come, even if they're blank or repeated.
+- A column that covers none of the table has a base of exactly 0, but prints "not covered" for it,
+  since a 0 there would read as a count for brackets that the source never asked about.
