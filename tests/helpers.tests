@@ -91,3 +91,25 @@ pub fn Ruler.source(self, sample: Table) -> Source {
   rows = List.filled_by(brackets.size, i => Row { bracket: brackets[i], count: sample.counts[i] })
   Source.new(rows) catch e { panic("a sound source was refused: {e}") }
 }
+
+pub fn open_row(low: Int, count: Int) -> Row { Row { bracket: Bracket.at_least(low), count } }
+
+// These four sources are used by the worked cases of a comparison.
+pub fn north() -> Source {
+  Source.new([row(18, 24, 40), row(25, 34, 60), row(35, 64, 150), open_row(65, 50)])
+}
+
+pub fn south() -> Source {
+  Source.new([row(18, 29, 70), row(30, 44, 90), open_row(45, 100)])
+}
+
+pub fn survey() -> Source { Source.new([row(18, 24, 40), row(25, 64, 60)]) }
+
+pub fn census() -> Source {
+  Source.new([row(0, 14, 30), row(15, 24, 20), row(25, 64, 50), open_row(65, 25)])
+}
+
+// Whether one of the source's rows has the number.
+pub fn is_covered_by(source: Source, number: Int) -> Bool {
+  source.rows.any(each => each.bracket.has(number))
+}

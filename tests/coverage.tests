@@ -1,0 +1,26 @@
+import brackets { Bracket, Source, common_range }
+import ./helpers { Ruler, Table, between, census, is_covered_by, north, open_row, row, survey }
+
+test "the common range is what all of the sources cover" {
+  expect common_range([census(), survey()]) == between(18, 64)
+  expect common_range([north(), census()]) == Bracket.at_least(18)
+  expect common_range([survey(), Source.new([open_row(64, 1)])]) == Bracket.exactly(64)
+}
+
+test "an empty row is part of a source's range" {
+  expect common_range([Source.new([row(0, 19, 5), row(20, 39, 0)]), north()]) == between(18, 39)
+}
+
+test "there's no common range without a shared number, or without a source" {
+  expect common_range([survey(), Source.new([open_row(65, 25)])]) is none
+  expect common_range([]) is none
+}
+
+test "the common range has just the numbers that every source has" (samples: List<Table>) {
+  ruler = each(Ruler.all)
+  sources = samples.map(sample => ruler.source(sample))
+  shared_numbers = ruler.numbers()
+    .filter(number => sources.size > 0 and sources.all(source => is_covered_by(source, number)))
+
+  expect (common_range(sources).map(range => ruler.members(range)) else []) == shared_numbers
+}
