@@ -3,6 +3,13 @@
 
 part of brackets
 
+// How much of a bracket a source covers.
+pub type Coverage =
+  | covered
+  // It covers only this part.
+  | partly_covered(Bracket)
+  | not_covered
+
 // Returns the range that all of the sources cover, or none if they share no number, or if there are
 // no sources.
 pub fn common_range(sources: [Source]) -> Bracket? {
@@ -17,6 +24,11 @@ pub fn common_range(sources: [Source]) -> Bracket? {
   for source in sources { common = try common.intersection(source.span()) }
 
   common
+}
+
+fn Source.coverage(self, bracket: Bracket) -> Coverage {
+  covered = @span().intersection(bracket) else return :not_covered
+  if covered == bracket { :covered } else { :partly_covered(covered) }
 }
 
 // The same as `scheme().span()`, without a copy of the brackets.

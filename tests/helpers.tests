@@ -1,5 +1,5 @@
 // Small brackets for generated tests, and a model that knows a bracket only as a set of numbers.
-import brackets { Bracket, Row, Scheme, Source }
+import brackets { Bracket, Column, NamedSource, Row, Scheme, Source, compare }
 
 const bottom = Int.min_value()
 const top = Int.max_value()
@@ -112,4 +112,10 @@ pub fn census() -> Source {
 // Whether one of the source's rows has the number.
 pub fn is_covered_by(source: Source, number: Int) -> Bool {
   source.rows.any(each => each.bracket.has(number))
+}
+
+// Compares one source by itself.
+pub fn column_of(source: Source, brackets: [Bracket]) -> Column {
+  scheme = Scheme.new(brackets) catch e { panic("a test's table was refused: {e}") }
+  compare([NamedSource { name: "Only", source }], scheme).columns[0]
 }

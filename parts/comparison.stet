@@ -1,0 +1,50 @@
+// Sets sources side by side in brackets that the caller chooses, which are called the table.
+
+part of brackets
+
+pub data NamedSource { name: Text, source: Source }
+
+// A column for each source, in the order that they were given.
+pub type Comparison { pub readonly scheme: Scheme, pub readonly columns: List<Column> }
+  claim every column in @columns { column.cells.size == @scheme.brackets.size }
+
+Comparison is Equal
+
+pub data Column {
+  name: Text,
+  // How much of the table's range the source covers.
+  coverage: Coverage,
+  // One for each of the table's brackets, in order.
+  cells: List<Cell>,
+  // How many of the source's records have a number in the table's range.
+  base: Bounds,
+}
+
+pub data Cell {
+  bracket: Bracket,
+  coverage: Coverage,
+  // This is none if the bracket isn't covered. The source never asked, so 0 would mislead.
+  count: Bounds?,
+}
+
+// Compares the sources in the scheme's brackets. A row may straddle any of them, which only widens
+// the bounds.
+pub fn compare(sources: [NamedSource], scheme: Scheme) -> Comparison {
+  Comparison { scheme, columns: sources.map(named => column_for(named, scheme)) }
+}
+
+fn column_for(named: NamedSource, scheme: Scheme) -> Column {
+  source = named.source
+  Column {
+    name: named.name,
+    coverage: source.coverage(scheme.span()),
+    cells: scheme.brackets.map(bracket => cell_for(source, bracket)),
+    base: source.bounds(scheme.span()),
+  }
+}
+
+fn cell_for(source: Source, bracket: Bracket) -> Cell {
+  coverage = source.coverage(bracket)
+  if coverage is :not_covered { return Cell { bracket, coverage, count: none } }
+  Cell { bracket, coverage, count: source.bounds(bracket) }
+}

@@ -1,0 +1,82 @@
+// Worked cases of a comparison.
+import brackets { Bounds, Bracket, Column, NamedSource, Scheme, Source, compare }
+import ./helpers { between, census, column_of, north, row, south, survey }
+
+fn exactly(count: Int) -> Bounds { Bounds { least: count, most: count } }
+
+fn from_to(least: Int, most: Int) -> Bounds { Bounds { least, most } }
+
+fn counts(column: Column) -> List<Bounds?> { column.cells.map(cell => cell.count) }
+
+fn is_all_covered(column: Column) -> Bool {
+  column.coverage is :covered and column.cells.all(cell => cell.coverage is :covered)
+}
+
+test "two surveys are compared in brackets that neither used" {
+  scheme = Scheme.new([between(18, 29), between(30, 64), Bracket.at_least(65)])
+  sources: List<NamedSource> = [
+    NamedSource { name: "North", source: north() },
+    NamedSource { name: "South", source: south() },
+  ]
+
+  columns = compare(sources, scheme).columns
+  expect columns.map(column => column.name) == ["North", "South"]
+  expect columns.all(column => is_all_covered(column))
+
+  expect columns[0].base == exactly(300)
+  expect counts(columns[0]) == [from_to(40, 100), from_to(150, 210), exactly(50)]
+
+  expect columns[1].base == exactly(260)
+  expect counts(columns[1]) == [exactly(70), from_to(90, 190), from_to(0, 100)]
+}
+
+test "no sources gives no columns" { expect compare([], survey().scheme()).columns.is_empty() }
+
+test "columns keep their order, whatever their names" {
+  names: List<Text> = ["b", "", "a", "b"]
+  sources = names.map(name => NamedSource { name, source: survey() })
+  expect compare(sources, north().scheme()).columns.map(column => column.name) == names
+}
+
+test "a survey has no count for the ages that it never asked" {
+  column = column_of(survey(), census().scheme().brackets)
+  expect column.cells.map(cell => cell.coverage)
+    == [:not_covered, :partly_covered(between(18, 24)), :covered, :not_covered]
+
+  expect counts(column) == [none, exactly(40), exactly(60), none]
+  expect column.coverage == :partly_covered(between(18, 64))
+  expect column.base == exactly(100)
+}
+
+test "a table outside the source's range has an empty base" {
+  column = column_of(survey(), [between(70, 79)])
+  expect column.coverage is :not_covered and column.cells[0].coverage is :not_covered
+  expect counts(column) == [none]
+  expect column.base == exactly(0)
+}
+
+test "a row that straddles an end of the table may be in the base or not" {
+  column = column_of(census(), survey().scheme().brackets)
+  expect column.base == from_to(50, 70)
+  expect counts(column) == [from_to(0, 20), exactly(50)]
+}
+
+test "rows may straddle both ends of the table" {
+  source = Source.new([row(10, 19, 30), row(20, 29, 20), row(30, 39, 10)])
+  column = column_of(source, [between(15, 19), between(20, 29), between(30, 34)])
+  expect column.base == from_to(20, 60)
+}
+
+test "a base may be empty or not" {
+  column =
+    column_of(Source.new([row(0, 19, 5), row(20, 39, 0)]), [between(10, 19), between(20, 39)])
+  expect column.base == from_to(0, 5)
+  expect counts(column) == [from_to(0, 5), exactly(0)]
+}
+
+test "an empty row is covered, with a count of 0" {
+  column =
+    column_of(Source.new([row(0, 19, 5), row(20, 39, 0)]), [between(20, 29), between(30, 39)])
+  expect is_all_covered(column)
+  expect counts(column) == [exactly(0), exactly(0)]
+}
