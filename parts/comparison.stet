@@ -25,6 +25,8 @@ pub data Cell {
   coverage: Coverage,
   // This is none if the bracket isn't covered. The source never asked, so 0 would mislead.
   count: Bounds?,
+  // The count divided by the base. It's none if there's no count, or if the base must be empty.
+  share: ShareBounds?,
 }
 
 // Compares the sources in the scheme's brackets. A row may straddle any of them, which only widens
@@ -34,17 +36,17 @@ pub fn compare(sources: [NamedSource], scheme: Scheme) -> Comparison {
 }
 
 fn column_for(named: NamedSource, scheme: Scheme) -> Column {
-  source = named.source
+  base = Base.new(named.source, scheme.span())
   Column {
     name: named.name,
-    coverage: source.coverage(scheme.span()),
-    cells: scheme.brackets.map(bracket => cell_for(source, bracket)),
-    base: source.bounds(scheme.span()),
+    coverage: named.source.coverage(base.range),
+    cells: scheme.brackets.map(bracket => cell_for(base, bracket)),
+    base: base.bounds,
   }
 }
 
-fn cell_for(source: Source, bracket: Bracket) -> Cell {
-  coverage = source.coverage(bracket)
-  if coverage is :not_covered { return Cell { bracket, coverage, count: none } }
-  Cell { bracket, coverage, count: source.bounds(bracket) }
+fn cell_for(base: Base, bracket: Bracket) -> Cell {
+  coverage = base.source.coverage(bracket)
+  if coverage is :not_covered { return Cell { bracket, coverage, count: none, share: none } }
+  Cell { bracket, coverage, count: base.source.bounds(bracket), share: base.share(bracket) }
 }

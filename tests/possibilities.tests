@@ -1,5 +1,5 @@
 // Checks a comparison against a model that gives each record every number that it could have.
-import brackets { Bounds, Bracket, Coverage, Scheme, Source }
+import brackets { Bounds, Bracket, Coverage, Fraction, Scheme, Source }
 import ./helpers { Layout, Ruler, Table, column_of, is_covered_by }
 
 // Every list of counts that the table's brackets could really have.
@@ -55,6 +55,31 @@ test "coverage, counts and the base match the model" (sample: Table, layout: Lay
       expect cell.count is none
     } else {
       expect cell.count == bounds_of(possible.map(counts => counts[at]))
+    }
+  }
+}
+
+// A share is kept as a count and a base.
+fn is_smaller(a: (Int, Int), b: (Int, Int)) -> Bool { a.0 * b.1 < b.0 * a.1 }
+
+fn is_lowest_terms_of(fraction: Fraction, share: (Int, Int)) -> Bool {
+  fraction.numerator * share.1 == share.0 * fraction.denominator
+    and fraction.numerator.gcd(fraction.denominator) == 1
+}
+
+test "a share's ends are the smallest and largest in the model" (sample: Table, layout: Layout) {
+  ruler = each(Ruler.all)
+  source = ruler.source(sample)
+  scheme = ruler.scheme(layout)
+  possible = possibilities(ruler, source, scheme).filter(counts => counts.sum() > 0)
+
+  for at, cell in column_of(source, scheme.brackets).cells {
+    expect (cell.share is none) == (possible.is_empty() or cell.coverage is :not_covered)
+    if cell.share is some(share) {
+      var shares = possible.map(counts => (counts[at], counts.sum()))
+      shares.sort_with(is_smaller)
+      expect is_lowest_terms_of(share.least, shares[0])
+      expect is_lowest_terms_of(share.most, shares[shares.size - 1])
     }
   }
 }
