@@ -3,7 +3,7 @@
 pub module
 
 part parts/scheme, parts/faults, parts/records, parts/source, parts/common, parts/boundaries
-part parts/bounds, parts/coverage, parts/comparison, parts/share, parts/base
+part parts/bounds, parts/coverage, parts/comparison, parts/share, parts/base, parts/median
 part proofs/common, proofs/boundaries, proofs/bounds, proofs/recoding
 
 must not panic

@@ -18,6 +18,8 @@ pub data Column {
   cells: List<Cell>,
   // How many of the source's records have a number in the table's range.
   base: Bounds,
+  // This is none if the base must be empty.
+  median: MedianBounds?,
 }
 
 pub data Cell {
@@ -42,6 +44,7 @@ fn column_for(named: NamedSource, scheme: Scheme) -> Column {
     coverage: named.source.coverage(base.range),
     cells: scheme.brackets.map(bracket => cell_for(base, bracket)),
     base: base.bounds,
+    median: base.median(scheme),
   }
 }
 

@@ -1,10 +1,12 @@
 // Worked cases of a comparison.
-import brackets { Bounds, Bracket, Column, NamedSource, Scheme, Source, compare }
+import brackets { Bounds, Bracket, Column, MedianBounds, NamedSource, Scheme, Source, compare }
 import ./helpers { between, census, column_of, north, open_row, row, south, survey }
 
 fn exactly(count: Int) -> Bounds { Bounds { least: count, most: count } }
 
 fn from_to(least: Int, most: Int) -> Bounds { Bounds { least, most } }
+
+fn only_in(bracket: Bracket) -> MedianBounds { MedianBounds { lowest: bracket, highest: bracket } }
 
 fn counts(column: Column) -> List<Bounds?> { column.cells.map(cell => cell.count) }
 
@@ -33,6 +35,7 @@ test "two surveys are compared in brackets that neither used" {
   columns = compare(sources, scheme).columns
   expect columns.map(column => column.name) == ["North", "South"]
   expect columns.all(column => is_all_covered(column))
+  expect columns.all(column => column.median == only_in(between(30, 64)))
 
   expect columns[0].base == exactly(300)
   expect counts(columns[0]) == [from_to(40, 100), from_to(150, 210), exactly(50)]
@@ -62,6 +65,7 @@ test "a survey has no count for the ages that it never asked" {
   expect shares(column) == ["none", "2/5", "3/5", "none"]
   expect column.coverage == :partly_covered(between(18, 64))
   expect column.base == exactly(100)
+  expect column.median == only_in(between(25, 64))
 }
 
 test "a table outside the source's range has an empty base" {
@@ -70,6 +74,7 @@ test "a table outside the source's range has an empty base" {
   expect counts(column) == [none]
   expect shares(column) == ["none"]
   expect column.base == exactly(0)
+  expect column.median is none
 }
 
 test "a row that straddles an end of the table may be in the base or not" {
@@ -77,6 +82,7 @@ test "a row that straddles an end of the table may be in the base or not" {
   expect column.base == from_to(50, 70)
   expect counts(column) == [from_to(0, 20), exactly(50)]
   expect shares(column) == ["0 to 2/7", "5/7 to 1"]
+  expect column.median == only_in(between(25, 64))
 }
 
 test "rows may straddle both ends of the table" {
@@ -84,6 +90,7 @@ test "rows may straddle both ends of the table" {
   column = column_of(source, [between(15, 19), between(20, 29), between(30, 34)])
   expect column.base == from_to(20, 60)
   expect shares(column) == ["0 to 3/5", "1/3 to 1", "0 to 1/3"]
+  expect column.median == MedianBounds { lowest: between(15, 19), highest: between(20, 29) }
 }
 
 test "a base may be empty or not" {
@@ -93,6 +100,7 @@ test "a base may be empty or not" {
   expect counts(column) == [from_to(0, 5), exactly(0)]
   expect shares(column) == ["1", "0"]
   expect percentages(column) == ["100.0%", "0.0%"]
+  expect column.median == only_in(between(10, 19))
 }
 
 test "an empty row is covered, with a count of 0" {
@@ -101,19 +109,22 @@ test "an empty row is covered, with a count of 0" {
   expect is_all_covered(column)
   expect counts(column) == [exactly(0), exactly(0)]
   expect shares(column) == ["none", "none"]
+  expect column.median is none
 }
 
-test "a known share is rounded to the nearest, with halves up" {
+test "a half rounds up in a known share, and an even base has the lower median" {
   source = Source.new([row(0, 9, 1), row(10, 19, 7), open_row(20, 8)])
   column = column_of(source, source.scheme().brackets)
   expect percentages(column) == ["6.3%", "43.8%", "50.0%"]
+  expect column.median == only_in(between(10, 19))
 }
 
-test "shares are exact at the largest total" {
+test "shares and the median are exact at the largest total" {
   source = Source.new([row(0, 9, 1), row(10, 19, 9223372036854775806)])
   column = column_of(source, [between(0, 14), between(15, 19)])
   expect shares(column)
     == ["1/9223372036854775807 to 1", "0 to 9223372036854775806/9223372036854775807"]
 
   expect percentages(column) == ["0.0% to 100.0%", "0.0% to 100.0%"]
+  expect column.median == MedianBounds { lowest: between(0, 14), highest: between(15, 19) }
 }

@@ -1,5 +1,5 @@
 // Checks a comparison against a model that gives each record every number that it could have.
-import brackets { Bounds, Bracket, Coverage, Fraction, Scheme, Source }
+import brackets { Bounds, Bracket, Coverage, Fraction, MedianBounds, Scheme, Source }
 import ./helpers { Layout, Ruler, Table, column_of, is_covered_by }
 
 // Every list of counts that the table's brackets could really have.
@@ -82,4 +82,23 @@ test "a share's ends are the smallest and largest in the model" (sample: Table, 
       expect is_lowest_terms_of(share.most, shares[shares.size - 1])
     }
   }
+}
+
+// Lines the records up, and returns the index of the middle one's bracket, or the lower of two.
+fn median_index(counts: [Int]) -> Int? {
+  var records = List<Int>()
+  for at, count in counts { records.grow_by(count, at) }
+  if records.is_empty() { none } else { records[(records.size - 1) / 2] }
+}
+
+test "the median's ends are the lowest and highest in the model" (sample: Table, layout: Layout) {
+  ruler = each(Ruler.all)
+  source = ruler.source(sample)
+  scheme = ruler.scheme(layout)
+  indexes = bounds_of(possibilities(ruler, source, scheme).filter_map(median_index))
+
+  expect column_of(source, scheme.brackets).median == indexes.map(at => MedianBounds {
+    lowest: scheme.brackets[at.least],
+    highest: scheme.brackets[at.most],
+  })
 }
