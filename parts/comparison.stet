@@ -49,6 +49,8 @@ fn column_for(named: NamedSource, scheme: Scheme) -> Column {
 }
 
 fn cell_for(base: Base, bracket: Bracket) -> Cell {
+  proved require base.range.contains(bracket)
+
   coverage = base.source.coverage(bracket)
   if coverage is :not_covered { return Cell { bracket, coverage, count: none, share: none } }
   Cell { bracket, coverage, count: base.source.bounds(bracket), share: base.share(bracket) }

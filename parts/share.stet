@@ -5,15 +5,19 @@ part of brackets
 // A number from 0 to 1, in lowest terms, so 0 is 0/1.
 pub type Fraction { pub readonly numerator: Int, pub readonly denominator: Int }
   where 0 <= numerator <= denominator and denominator > 0
+  claim is_in_lowest_terms(@numerator, @denominator)
 
 Fraction is Equal
 
 // Returns none if the whole is 0.
 fn Fraction.reduced(count: Int, whole: Int) -> Fraction? {
   proved require 0 <= count <= whole
+  claim (result is none) == (whole == 0)
+  claim if result is some(fraction) { fraction.equals(count, whole) }
 
   if whole == 0 { return none }
   divisor = count.gcd(whole)
+  proof division_by_gcd_reduces(count, whole, divisor)
   Fraction { numerator: count / divisor, denominator: whole / divisor }
 }
 
