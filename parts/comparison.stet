@@ -34,10 +34,18 @@ pub data Cell {
 // Compares the sources in the scheme's brackets. A row may straddle any of them, which only widens
 // the bounds.
 pub fn compare(sources: [NamedSource], scheme: Scheme) -> Comparison {
+  claim result.scheme == scheme and result.columns.size == sources.size
+  claim every i, named in sources {
+    result.columns[i].name == named.name and result.columns[i].is_true_of(named.source, scheme)
+  }
+
   Comparison { scheme, columns: sources.map(named => column_for(named, scheme)) }
 }
 
 fn column_for(named: NamedSource, scheme: Scheme) -> Column {
+  claim result.name == named.name and result.is_true_of(named.source, scheme)
+
+  proof bounds_are_tight(named.source, scheme.span())
   base = Base.new(named.source, scheme.span())
   Column {
     name: named.name,
@@ -50,7 +58,9 @@ fn column_for(named: NamedSource, scheme: Scheme) -> Column {
 
 fn cell_for(base: Base, bracket: Bracket) -> Cell {
   proved require base.range.contains(bracket)
+  claim result.bracket == bracket and result.is_true_of(base.source, base.range)
 
+  proof bounds_are_tight(base.source, bracket)
   coverage = base.source.coverage(bracket)
   if coverage is :not_covered { return Cell { bracket, coverage, count: none, share: none } }
   Cell { bracket, coverage, count: base.source.bounds(bracket), share: base.share(bracket) }

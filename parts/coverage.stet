@@ -27,6 +27,8 @@ pub fn common_range(sources: [Source]) -> Bracket? {
 }
 
 fn Source.coverage(self, bracket: Bracket) -> Coverage {
+  claim result.is_true_of(self, bracket)
+
   covered = @span().intersection(bracket) else return :not_covered
   if covered == bracket { :covered } else { :partly_covered(covered) }
 }
