@@ -37,7 +37,7 @@ fn Source.coverage(self, bracket: Bracket) -> Coverage {
 fn Source.span(self) -> Bracket {
   claim every number: Int { result.has(number) == @covers(number) }
 
-  prove every number: Int { @covers(number) == is_covered(number, @scheme().brackets) }
+  // This brings in what's proved of a scheme's span.
   prove @scheme().span().first == @rows[0].bracket.first
   Bracket { first: @rows[0].bracket.first, last: @rows[@rows.size - 1].bracket.last }
 }

@@ -37,6 +37,8 @@ fn Base.median_at(self, extreme: Extreme, scheme: Scheme) -> Bracket {
   while low < high {
     decreases high - low
     invariant 0 <= low <= high < brackets.size
+
+    // The answer is from low to high. The prover can find these, but they say why the search works.
     invariant low == 0 or extreme.is_above(brackets[low - 1], @source.rows, @range)
     invariant high == brackets.size - 1
       or not extreme.is_above(brackets[high], @source.rows, @range)

@@ -108,7 +108,6 @@ proof fn base_can_have_records(rows: [Row], range: Bracket) {
   require count_overlapping(rows, range) > 0 and every row in rows { row.count >= 0 }
   claim any truth: Truth { truth.explains(rows) and truth.count_in(range) > 0 }
 
-  extremes_are_ordered(rows, range, range)
   largest_is_reached(rows, range, range)
 }
 
@@ -145,18 +144,14 @@ proof fn lowest_median_is_found(rows: [Row], scheme: Scheme, at: Int) {
   prove every truth: Truth {
     truth.count_up_to(range.first - 1, range) == 0
       and truth.count_up_to(range.last, range) == truth.count_in(range)
-  } by {
-    count_up_to_grows(truth, range.first - 1, range.last, range)
   }
 
-  prove may_reach_half(rows, found, range)
   prove every truth: Truth {
     if truth.explains(rows) and truth.count_in(range) > 0 {
       2 * truth.count_up_to(found.first - 1, range) < truth.count_in(range)
     }
   }
 
-  prove could_hold_median(found, rows, range)
   prove every bracket in brackets {
     every truth: Truth {
       if truth.explains(rows) and bracket.first < found.first {
@@ -187,16 +182,6 @@ proof fn highest_median_is_found(rows: [Row], scheme: Scheme, at: Int) {
       and truth.count_up_to(range.last, range) == truth.count_in(range)
   } by {
     count_up_to_grows(truth, range.first - 1, range.last, range)
-  }
-
-  prove any truth: Truth {
-    truth.explains(rows) and 2 * truth.count_up_to(found.first - 1, range) < truth.count_in(range)
-  }
-
-  prove every truth: Truth {
-    if truth.explains(rows) {
-      truth.count_in(range) <= 2 * truth.count_up_to(found.last, range)
-    }
   }
 
   prove could_hold_median(found, rows, range)

@@ -47,16 +47,10 @@ proof fn division_by_gcd_reduces(count: Int, whole: Int, divisor: Int) {
 
   spec numerator = count / divisor
   spec denominator = whole / divisor
-  prove count == numerator * divisor and whole == denominator * divisor
   prove every factor: Int {
     if factor > 1 and numerator % factor == 0 { denominator % factor != 0 }
   } by {
-    if denominator % factor == 0 {
-      multiples_multiply(numerator, factor, divisor)
-      multiples_multiply(denominator, factor, divisor)
-      mul_monotonic(2, factor, divisor)
-      gcd_is_greatest(count, whole, factor * divisor)
-    }
+    if denominator % factor == 0 { gcd_is_greatest(count, whole, factor * divisor) }
   }
 }
 
@@ -64,16 +58,6 @@ proof fn gcd_is_greatest(count: Int, whole: Int, factor: Int) {
   require 0 <= count <= whole <= Int.max_value() and whole > 0
   require factor > 0 and count % factor == 0 and whole % factor == 0
   claim factor <= count.gcd(whole)
-
-  prove factor <= whole
-  prove count.gcd(whole) % factor == 0
-}
-
-proof fn multiples_multiply(number: Int, factor: Int, scale: Int) {
-  require number >= 0 and factor > 0 and scale > 0 and number % factor == 0
-  claim (number * scale) % (factor * scale) == 0
-
-  prove number * scale == number / factor * (factor * scale)
 }
 
 // The size of the base when the bracket's share is smallest.
@@ -238,8 +222,6 @@ proof fn extremes_are_tight(
   smallest_is_reached(rows, bracket, range)
   largest_is_reached(rows, bracket, range)
   if (smallest else largest) is some(least) and (largest else smallest) is some(most) {
-    prove is_possible_share(least, rows, bracket, range)
-    prove is_possible_share(most, rows, bracket, range)
     prove every truth: Truth {
       if truth.explains(rows) {
         least.is_at_most(truth.count_in(bracket), truth.count_in(range))
@@ -249,6 +231,8 @@ proof fn extremes_are_tight(
       spec count = truth.count_in(bracket)
       spec base = truth.count_in(range)
       truth_is_between_extremes(truth, rows, bracket, range)
+
+      // The prover can do without the first of these, but they're the two halves of one argument.
       if smallest is not none {
         share_grows(
           least,
@@ -277,16 +261,10 @@ proof fn share_grows(share: Fraction, count: Int, base: Int, new_count: Int, new
   require share.equals(count, base)
   require count <= new_count and new_base - new_count <= base - count
   claim share.is_at_most(new_count, new_base)
-
-  mul_monotonic(count, new_count, share.denominator - share.numerator)
-  mul_monotonic(new_base - new_count, base - count, share.numerator)
 }
 
 proof fn share_shrinks(share: Fraction, count: Int, base: Int, new_count: Int, new_base: Int) {
   require share.equals(count, base)
   require new_count <= count and base - count <= new_base - new_count
   claim share.is_at_least(new_count, new_base)
-
-  mul_monotonic(new_count, count, share.denominator - share.numerator)
-  mul_monotonic(base - count, new_base - new_count, share.numerator)
 }
