@@ -2,7 +2,8 @@
 A Stet package that harmonizes records whose numbers were collected in different brackets. It checks
 each source for gaps and overlaps, finds the finest brackets that the sources have in common, and
 recodes records and counts into them. For any other bracket, it gives the smallest and largest
-possible count. It never guesses which side of a boundary a record is on.
+possible count, and it compares sources side by side in brackets of your choice. It never guesses
+which side of a boundary a record is on.
 
 Add it to your project with `stet add PATH/TO/THIS/FOLDER local/brackets`, and then:
 
@@ -50,21 +51,87 @@ between "18 to 24" and "25 to 34". A **Scheme** is a set of brackets with no gap
 | `source.recode(scheme)` | Adds the counts up into a scheme of your choice, or fails if that would split or drop a row that has records. |
 | `source.bounds(bracket)` | Returns the `least` and `most` records that could be in any bracket. |
 | `pooled_bounds(sources, bracket)` | Does the same for several sources' records together. |
+| `compare(named_sources, scheme)` | Gives each source's counts, shares and median in a scheme of your choice, as a table that prints. |
+| `common_range(sources)` | Returns the range that they all cover, or none. |
 
 - Take bounds from the original sources, since recoding loses detail. Each bracket's bounds stand
   alone: two neighbors may not both reach their upper bounds at once.
 - Counts are of a source's own records. A survey of adults counts 0 in "0 to 17" because it didn't
-  ask any children. If your sources cover different ranges, look at each original's
-  `scheme().span()` before you compare their counts.
+  ask any children. If your sources cover different ranges, use `compare`, which says "not covered".
 - If your table is labeled "0–10, 10–20", decide which bracket has 10. With `between`, it's an overlap.
 
-No call but `harmonize` does much more work than sorting its input. A test that runs them on 1.6
-million rows, 3 million records and 100,000 sources takes about 2 seconds and 170 MB.
+No call but `harmonize` and `compare` does much more work than sorting its input. A test that runs
+them on 1.6 million rows, 3 million records and 100,000 sources takes about 2 seconds and 170 MB.
 
 `harmonize` gives every source a row for every common bracket, at 24 bytes each. If the sources
 cover one range, that's no more rows than they had. If they don't, it can be far more: 8,000 sources
 that each have a bracket of their own take 1.5 GB. In that case, pass all of their brackets to
 `Scheme.finest_for`, and call `source.recode` on one at a time.
+
+## Comparing sources
+Ordinary survey bands often harmonize to a single bracket, such as "18 and over". Then choose your
+own brackets, called the **table**, and compare the sources in those. This is demo/comparison.stet:
+
+```stet
+import local/brackets { Bracket, NamedSource, Row, Scheme, Source, common_range, compare }
+
+fn main() {
+  survey = Source.new([
+    Row { bracket: Bracket.between(18, 24), count: 40 },
+    Row { bracket: Bracket.between(25, 64), count: 60 },
+  ])
+
+  census = Source.new([
+    Row { bracket: Bracket.between(0, 14), count: 30 },
+    Row { bracket: Bracket.between(15, 24), count: 20 },
+    Row { bracket: Bracket.between(25, 64), count: 50 },
+    Row { bracket: Bracket.at_least(65), count: 25 },
+  ])
+
+  if common_range([survey, census]) is some(range) { Console.print("Both cover {range}") }
+
+  ages = Scheme.new([Bracket.between(16, 24), Bracket.between(25, 64), Bracket.at_least(65)])
+  sources: List<NamedSource> = [
+    NamedSource { name: "Survey", source: survey },
+    NamedSource { name: "Census", source: census },
+  ]
+
+  Console.print("{compare(sources, ages)}")
+}
+```
+```text
+Both cover 18 to 64
+Bracket      Survey                             Census
+16 to 24     exactly 40 (40.0%), 18 to 24 only  between 0 and 20 (0.0% to 21.1%)
+25 to 64     exactly 60 (60.0%)                 exactly 50 (52.6% to 66.7%)
+65 and over  not covered                        exactly 25 (26.3% to 33.4%)
+Coverage     18 to 64 only                      covered
+Base         exactly 100                        between 75 and 95
+Median       in 25 to 64                        in 25 to 64
+```
+
+`compare` never fails. Its `columns` have one for each source, in the order given, and a column's
+`cells` have one for each of the table's brackets.
+
+| Field | What it holds |
+|-|-|
+| `cell.coverage` | `:covered`, `:partly_covered(part)` or `:not_covered`. A source covers its lowest bracket to its highest, empty rows included. |
+| `cell.count` | The same bounds as `source.bounds`, or none if the cell isn't covered. |
+| `cell.share` | The `least` and `most` that the count divided by the base could be. Each has a `numerator` and a `denominator`, in lowest terms. It's none if the cell isn't covered, or if the base must be empty. |
+| `column.coverage` | How much of the table's whole range the source covers. |
+| `column.base` | The bounds on how many of the source's records lie in the table's range. |
+| `column.median` | The `lowest` and `highest` of the table's brackets that could hold the base's median, or none if the base must be empty. For an even base, the median is the lower of the two middle records. |
+
+- Don't divide the count's bounds by the base's. A share takes both from the same possible numbers,
+  and ignores those that leave the base empty. Like counts, each cell's shares stand alone.
+- A partly covered column's shares and median are of the part that it covers. Above, the survey's
+  60.0% is of ages 18 to 64. To compare like with like, fit the table to the `common_range`.
+- A known share prints to the nearest tenth of a percent, with halves up. Otherwise its smallest is
+  rounded down, and its largest up.
+
+A column's work grows with its rows plus its cells, times a logarithm for binary searches, and never
+with the counts. A test that compares and prints a million rows in half a million brackets, and then
+100,000 sources, takes under 2 seconds and about 310 MB.
 
 ## What's proved
 **Checking**
@@ -104,6 +171,17 @@ that each have a bracket of their own take 1.5 GB. In that case, pass all of the
   count different records.
 - `is_exact` is true just when the records could have given only one count.
 
+**Comparisons** (proofs/comparison.stet)
+- There's a column for each source, in order and with its name, and a cell for each bracket.
+- A cell or a column is called covered, partly covered or not covered just when it is, and the
+  covered part is exact. A cell has a count just when some of it is covered.
+- Whatever numbers the records really had, the true count, base, share and median are within their
+  bounds, and for each end there are numbers that give it. That's for one end at a time. Shares are
+  in lowest terms (proofs/shares.stet, proofs/median.stet).
+- A column has a median, and each cell with a count has a share, unless the base must be empty.
+- The common range has just the numbers that every source covers. There's none if there are no such
+  numbers, or no sources.
+
 No call panics. The proofs assume that Stet's standard library keeps its claims, and that memory
 doesn't run out. None of them rests on a call checking its own answer at run time.
 
@@ -112,8 +190,11 @@ doesn't run out. None of them rests on a call checking its own answer at run tim
   highest.
 - Which row or boundary a refusal names when several are at fault, and that a bad count is reported
   ahead of a gap.
-- How values and refusals print, and speed.
+- That a share's `is_exact` is true just when its ends are equal.
+- How values and refusals print, and speed. That includes the rounding of percentages, and that a
+  printed comparison shows its figures and marks.
 
 The tests compare the package with a model that treats each bracket as a set of numbers. They try
 each generated input with small ends, negative ones and ones at the limits of Int, and
 tests/counts.tests adds counts up to the largest Int.
+tests/possibilities.tests checks comparisons against every way that a few records could fall.
