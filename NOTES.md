@@ -1,7 +1,12 @@
 # Notes
 
 ## Open questions about the spec
-None.
+- Should a conversion merge rows that would overlap? In years, 0 to 17 months and 18 to 35 months
+  would be 0 to 1 and 1 to 2, which rule 1 forbids. For now it's refused, even if a row is empty,
+  since merging would lose detail unasked. The caller can merge them with `recode` first.
+- Should a conversion be refused if the source starts or stops partway through a new unit? For now
+  it isn't: 6 to 59 months becomes 0 to 4 years, as the ticket's rounding says. A comparison then
+  calls age 0 covered, although the original left out its first six months.
 
 ## Rules that must always hold
 1. Brackets with a gap or an overlap are never accepted, and sound ones are never refused.
@@ -19,6 +24,10 @@ None.
 9. A comparison never shows a count for a bracket that a source didn't cover, and always marks one
    that it covered in part. A source covers its lowest bracket to its highest, empty rows included.
 10. A comparison never fails, and its work grows with the rows plus the cells, never with the counts.
+11. A source that's converted to a larger unit has exactly the original's total. Each row keeps its
+    count, and its closed ends are divided and rounded down. An open end stays open.
+12. A conversion is refused just when the divisor is under 1, or two rows would overlap. Its work
+    grows with the rows, never with the counts or the divisor.
 
 ## Other rules that a user would notice
 - Sources count different records, so one source's counts never narrow another's bounds.
@@ -41,3 +50,4 @@ None.
 - A comparison takes names as they come, even if they're blank or repeated.
 - A column that covers none of the table has a base of exactly 0, but prints "not covered" for it,
   since a 0 there would read as a count for brackets that the source never asked about.
+- A conversion that would make several pairs of rows overlap is refused for the lowest pair.
