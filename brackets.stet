@@ -4,7 +4,7 @@ pub module
 
 part parts/scheme, parts/faults, parts/records, parts/source, parts/common, parts/boundaries
 part parts/bounds, parts/coverage, parts/comparison, parts/share, parts/base, parts/median
-part parts/report
+part parts/report, parts/units
 part proofs/common, proofs/boundaries, proofs/bounds, proofs/recoding, proofs/shares
 part proofs/median, proofs/comparison
 

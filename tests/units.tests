@@ -1,0 +1,115 @@
+import brackets { BadConversion, Bounds, Bracket, Row, Scheme, Source, harmonize }
+import ./helpers { Ruler, Table, between, counts_of, open_row, row }
+
+const smallest = Int.min_value()
+const largest = Int.max_value()
+
+fn clinic() -> Source {
+  Source.new([row(0, 11, 30), row(12, 23, 25), row(24, 59, 80)])
+}
+
+// What a refused conversion says.
+fn refusal_of(source: Source, divisor: Int) -> Text {
+  _ = source.to_larger_unit(divisor) catch e { return "{e}" }
+  panic("the conversion wasn't refused")
+}
+
+test "months become completed years, and the original is left as it was" {
+  months = clinic()
+  years = months.to_larger_unit(12)
+  expect years.rows == [row(0, 0, 30), row(1, 1, 25), row(2, 4, 80)]
+  expect years.total == 135
+  expect months == clinic()
+}
+
+test "a converted source is harmonized and bounded like any other" {
+  years = clinic().to_larger_unit(12)
+  common = harmonize([years, Source.new([row(0, 1, 40), row(2, 4, 70)])])
+  expect common.scheme.brackets == [between(0, 1), between(2, 4)]
+  expect counts_of(common.sources[0]) == [55, 80]
+  expect years.bounds(between(0, 2)) == Bounds { least: 55, most: 135 }
+}
+
+test "cents become dollars, and an empty row stays" {
+  cents = Source.new([
+    row(0, 2_499_999, 310),
+    row(2_500_000, 4_999_999, 0),
+    row(5_000_000, 9_999_999, 510),
+  ])
+
+  expect cents.to_larger_unit(100).rows
+    == [row(0, 24_999, 310), row(25_000, 49_999, 0), row(50_000, 99_999, 510)]
+}
+
+test "negative numbers round down too" {
+  profits = Source.new([row(-5000, -1001, 4), row(-1000, -1, 9), row(0, 9999, 60)])
+  expect profits.to_larger_unit(1000).rows == [row(-5, -2, 4), row(-1, -1, 9), row(0, 9, 60)]
+}
+
+test "a divisor of 1 gives an equal source, and one under 1 is refused" {
+  expect clinic().to_larger_unit(1) == clinic()
+  expect refusal_of(clinic(), 0) == "the divisor must be at least 1, but it's 0"
+  expect refusal_of(clinic(), -12) == "the divisor must be at least 1, but it's -12"
+
+  divisor = each(0, -1, -12, smallest)
+  expect clinic().to_larger_unit(divisor) fails BadConversion.divisor_under_one(named)
+    and named == divisor
+}
+
+test "the largest counts are kept" {
+  waits = Source.new([row(0, 59, 9_223_372_036_854_775_806), row(60, 179, 1)])
+  expect waits.to_larger_unit(60).rows == [row(0, 0, 9_223_372_036_854_775_806), row(1, 2, 1)]
+  expect waits.to_larger_unit(60).total == largest
+}
+
+test "open ends stay open" {
+  cents =
+    Source.new([Row { bracket: Bracket.at_most(-1), count: 3 }, row(0, 99, 4), open_row(100, 5)])
+  dollars = cents.to_larger_unit(100)
+  expect "{dollars.scheme().brackets}" == "[-1 and under, 0, 1 and over]"
+  expect dollars.bounds(Bracket.at_least(1)) == Bounds { least: 5, most: 5 }
+  expect dollars.bounds(between(0, largest / 100)) == Bounds { least: 4, most: 9 }
+}
+
+test "rows that would overlap are refused, lowest first, until they're merged" {
+  months = Source.new([row(0, 11, 1), row(12, 17, 2), row(18, 29, each(0, 3)), row(30, 35, 4)])
+  expect refusal_of(months, 12)
+    == "12 to 17 and 18 to 29 would overlap, since 18 isn't a multiple of 12"
+
+  merged = months.recode(Scheme.new([between(0, 11), between(12, 35)]))
+  expect merged.to_larger_unit(12).rows == [row(0, 0, 1), row(1, 2, months.total - 1)]
+}
+
+test "a source may start and stop partway through a unit" {
+  months = Source.new([row(6, 23, 7), row(24, 50, 8)])
+  expect months.to_larger_unit(12).rows == [row(0, 1, 7), row(2, 4, 8)]
+}
+
+// Rounds down without `floor_div`, which the package uses.
+fn completed_units(number: Int, divisor: Int) -> Int {
+  toward_zero = number / divisor
+  if toward_zero * divisor > number { toward_zero - 1 } else { toward_zero }
+}
+
+// Converts a row's ends as the ticket says, without a thought for its neighbors.
+fn model_row(given: Row, divisor: Int) -> Row {
+  low = given.bracket.low().map(end => completed_units(end, divisor)) else smallest
+  high = given.bracket.high().map(end => completed_units(end, divisor)) else largest
+  row(low, high, given.count)
+}
+
+test "a conversion matches the model, and is refused just if its rows are" (sample: Table) {
+  source = each(Ruler.all).source(sample)
+  divisor = each(1, 2, 3, 7, 1 << 62, largest)
+  rows = source.rows.map(given => model_row(given, divisor))
+
+  expected = Source.new(rows) catch _ {
+    at = try rows.find_where(a => rows.count(b => a.bracket.overlaps(b.bracket)) > 1)
+    (lower, upper) = (source.rows[at].bracket, source.rows[at + 1].bracket)
+    expect source.to_larger_unit(divisor) fails named
+      and named == BadConversion.would_overlap(lower, upper, divisor)
+    return
+  }
+
+  expect source.to_larger_unit(divisor) == expected
+}
