@@ -44,9 +44,23 @@ fn verify_many_faults() {
   fail WrongAnswer { call: "Scheme.new" }
 }
 
+// A million rows, with counts and a divisor that are far too large to step through.
+fn verify_conversion() {
+  divisor = 9_000_000_000_000
+  units = List.filled_by(1_000_000, i => i - 500_000)
+  small = Source.new(units.map(unit => Row {
+    bracket: Bracket.from_until(unit * divisor, (unit + 1) * divisor),
+    count: divisor,
+  }))
+
+  large = Source.new(units.map(unit => Row { bracket: Bracket.exactly(unit), count: divisor }))
+  verify("to_larger_unit", small.to_larger_unit(divisor) == large)
+}
+
 fn main() {
   verify_many_sources()
   verify_many_faults()
+  verify_conversion()
 
   threes = even_source(3)
   fives = even_source(5)
