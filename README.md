@@ -49,6 +49,7 @@ between "18 to 24" and "25 to 34". A **Scheme** is a set of brackets with no gap
 | `Scheme.finest_for(brackets)` | Returns the finest scheme that holds any mix of brackets, such as those of raw records. |
 | `scheme.recode(bracket)`, `scheme.recode_records(records)` | Gives a record its bracket in the scheme, or fails if it straddles a boundary or lies outside. `locate` returns that bracket's index. |
 | `source.recode(scheme)` | Adds the counts up into a scheme of your choice, or fails if that would split or drop a row that has records. |
+| `source.to_larger_unit(divisor)` | Converts a source to a larger unit, such as months to years with 12. It fails if the divisor is under 1, or if two rows would overlap. |
 | `source.bounds(bracket)` | Returns the `least` and `most` records that could be in any bracket. |
 | `pooled_bounds(sources, bracket)` | Does the same for several sources' records together. |
 | `compare(named_sources, scheme)` | Gives each source's counts, shares and median in a scheme of your choice, as a table that prints. |
@@ -61,12 +62,33 @@ between "18 to 24" and "25 to 34". A **Scheme** is a set of brackets with no gap
 - If your table is labeled "0–10, 10–20", decide which bracket has 10. With `between`, it's an overlap.
 
 No call but `harmonize` and `compare` does much more work than sorting its input. A test that runs
-them on 1.6 million rows, 3 million records and 100,000 sources takes about 2 seconds and 170 MB.
+them on 2.6 million rows, 3 million records and 100,000 sources takes a few seconds and 170 MB.
 
 `harmonize` gives every source a row for every common bracket, at 24 bytes each. If the sources
 cover one range, that's no more rows than they had. If they don't, it can be far more: 8,000 sources
 that each have a bracket of their own take 1.5 GB. In that case, pass all of their brackets to
 `Scheme.finest_for`, and call `source.recode` on one at a time.
+
+## Converting to a larger unit
+The divisor says how many of the old unit make one of the new. Numbers convert as ages do, in
+completed units, so 23 months is 1 year, and −1 cent is −1 dollar. Each row keeps its count, and an
+open end stays open.
+
+```stet
+months = Source.new([
+  Row { bracket: Bracket.between(0, 11), count: 30 },
+  Row { bracket: Bracket.between(12, 23), count: 25 },
+  Row { bracket: Bracket.at_least(24), count: 80 },
+])
+
+years = months.to_larger_unit(12)
+Console.print("{years.scheme().brackets}")  // [0, 1, 2 and over]
+```
+
+- Each boundary between two rows has to be a multiple of the divisor. "0 to 17" and "18 to 35" months
+  are refused, since both would have age 1. Use `source.recode` to merge them first.
+- A source may start or stop partway through a unit, and then has the whole of it. So 6 to 59 months
+  becomes 0 to 4 years, and `compare` calls age 0 covered, although its first six months weren't.
 
 ## Comparing sources
 Ordinary survey bands often harmonize to a single bracket, such as "18 and over". Then choose your
@@ -153,6 +175,16 @@ with the counts. A test that compares and prints a million rows in half a millio
 - A refusal names the first record that doesn't fit, or for a source, a row that has records and
   doesn't fit. Either it really lies outside the scheme, or the boundary that's named is one of the
   scheme's and it has numbers on both sides.
+
+**Converting** (parts/units.stet, proofs/units.stet)
+- A source is converted exactly when the divisor is at least 1, and each boundary between its rows is
+  a multiple of it. The result has no gap or overlap, and a divisor of 1 gives an equal source.
+- It keeps its total, its rows and each row's count. Closed ends are divided and rounded down, and
+  an end is open just when it was before.
+- Whatever number a record really had, its completed units are in its own row, and in no other. A row
+  has no unit that its records couldn't have had, though an open row still has no limit.
+- A refusal gives the divisor. Either that's under 1, or the two rows that are named are neighbors
+  with numbers in the same new unit.
 
 **The common brackets**
 - Any one or more sources can be harmonized. The common brackets hold every source's brackets and
