@@ -38,8 +38,10 @@ fn Base.median_at(self, extreme: Extreme, scheme: Scheme) -> Bracket {
     decreases high - low
     invariant 0 <= low <= high < brackets.size
 
-    // The answer is from low to high. The prover can find these, but they say why the search works.
+    // The answer isn't below low. The prover can find these, but they say why the search works.
     invariant low == 0 or extreme.is_above(brackets[low - 1], @source.rows, @range)
+
+    // Nor is it above high.
     invariant high == brackets.size - 1
       or not extreme.is_above(brackets[high], @source.rows, @range)
 

@@ -43,6 +43,8 @@ pub fn Source.to_larger_unit(self, divisor: Int) -> Source fails BadConversion {
   }
 
   rows = @rows.map(row => Row { ..row, bracket: row.bracket.to_larger_unit(divisor) })
+
+  // The new rows have no gap or overlap. The prover can find this, but only by a long search.
   prove every i in 1..rows.size { rows[i - 1].bracket.last + 1 == rows[i].bracket.first } by {
     conversion_keeps_order(@rows[i - 1].bracket, @rows[i].bracket, divisor)
   }

@@ -180,8 +180,6 @@ proof fn highest_median_is_found(rows: [Row], scheme: Scheme, at: Int) {
   prove every truth: Truth {
     truth.count_up_to(range.first - 1, range) == 0
       and truth.count_up_to(range.last, range) == truth.count_in(range)
-  } by {
-    count_up_to_grows(truth, range.first - 1, range.last, range)
   }
 
   prove could_hold_median(found, rows, range)
