@@ -156,6 +156,14 @@ with the counts. A test that compares and prints a million rows in half a millio
 100,000 sources, takes under 2 seconds and about 310 MB.
 
 ## What's proved
+Each rule is about the rows of the source that you pass in. A source that was recoded, harmonized or
+converted doesn't remember its original:
+- It may be called covered where the original wasn't. A survey of 18 to 64 that's harmonized with a
+  census of all ages gains empty rows, so `compare` shows "exactly 0" for 65 and over. Give `compare`
+  and `common_range` the sources from before they were recoded or harmonized. A converted source
+  covers the whole of its first and last units, even if the original had only part of them.
+- Once rows are merged, the bounds still hold the true count, but may be wider than the original's.
+
 **Checking**
 - Brackets are accepted exactly when there's at least one, with no gap or overlap. A source also
   needs counts that aren't negative, and whose total fits in an Int.
@@ -181,32 +189,33 @@ with the counts. A test that compares and prints a million rows in half a millio
   a multiple of it. The result has no gap or overlap, and a divisor of 1 gives an equal source.
 - It keeps its total, its rows and each row's count. Closed ends are divided and rounded down, and
   an end is open just when it was before.
-- Whatever number a record really had, its completed units are in its own row, and in no other. A row
-  has no unit that its records couldn't have had, though an open row still has no limit.
+- Whatever number a record really had, that number in the new unit is in the record's own row, and
+  in no other. A closed row has only numbers that its old ones convert to.
 - A refusal gives the divisor. Either that's under 1, or the two rows that are named are neighbors
   with numbers in the same new unit.
 
 **The common brackets**
 - Any one or more sources can be harmonized. The common brackets hold every source's brackets and
-  reach no further. They're cut exactly where a source's bracket starts or stops and none carries
-  on, so a range between the sources becomes a single bracket.
+  reach no further. They have a boundary exactly where some source has one and no source's bracket
+  straddles it. So a range between the sources becomes a single bracket.
 - They don't depend on the counts. In any order, the sources get the same common brackets, and each
   gets the same counts (proofs/common.stet).
 - The shared boundaries are exactly those that every scheme has, and each is a boundary of the
-  common brackets. Those only have others where some source doesn't reach, so for sources that cover
-  the same range, the two lists are the same (proofs/boundaries.stet).
+  common brackets. Any other boundary of the common brackets is outside some source's range. So if
+  the sources cover the same range, the two lists are the same (proofs/boundaries.stet).
 
 **Bounds**
 - Whatever numbers the records really had, the true count is within the bounds. For each bound, and
   each count between them, there are numbers that the records could have had which give exactly that
   count (proofs/bounds.stet). That's for one bracket at a time, and pooled sources are taken to
   count different records.
-- `is_exact` is true just when the records could have given only one count.
+- A count's `is_exact` is true just when the records could have given only one count.
 
 **Comparisons** (proofs/comparison.stet)
 - There's a column for each source, in order and with its name, and a cell for each bracket.
-- A cell or a column is called covered, partly covered or not covered just when it is, and the
-  covered part is exact. A cell has a count just when some of it is covered.
+- A cell or a column is called covered, partly covered or not covered as the source's rows reach
+  all, some or none of it, and the covered part is exact. Empty rows count. A cell has a count just
+  when some of it is covered.
 - Whatever numbers the records really had, the true count, base, share and median are within their
   bounds, and for each end there are numbers that give it. That's for one end at a time. Shares are
   in lowest terms (proofs/shares.stet, proofs/median.stet).
