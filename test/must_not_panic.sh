@@ -1,0 +1,33 @@
+#!/bin/sh
+# Releases a user's program that says `must not panic`. The package's own proofs don't settle that,
+# since a user's release proves the guards again, from less.
+set -eu
+
+package=$PWD
+work=$(mktemp -d)
+trap 'rm -rf "$work"' EXIT
+
+cd "$work"
+stet new user tool empty
+cd user
+stet add "$package" local/brackets
+
+# Releases the program on standard input, as out/main.
+release() {
+  { printf 'must not panic\n\n'; cat; } >src/main.stet
+  stet release
+}
+
+# Prints the first block of code in this language from the README's section on comparing.
+readme_block() {
+  awk -v opening="\`\`\`$1" '
+    $0 == "## Comparing sources" { in_section = 1 }
+    in_block && $0 == "```" { exit }
+    in_block { print }
+    in_section && $0 == opening { in_block = 1 }
+  ' "$package/README.md"
+}
+
+readme_block stet | release
+out/main >printed.txt
+readme_block text | diff - printed.txt
