@@ -31,3 +31,5 @@ readme_block() {
 readme_block stet | release
 out/main >printed.txt
 readme_block text | diff - printed.txt
+
+sed 's|^import brackets|import local/brackets|' "$package/tests/every_call.stet" | release
