@@ -223,8 +223,9 @@ converted doesn't remember its original:
 - The common range has just the numbers that every source covers. There's none if there are no such
   numbers, or no sources.
 
-No call panics. The proofs assume that Stet's standard library keeps its claims, and that memory
-doesn't run out. None of them rests on a call checking its own answer at run time.
+No call panics, and a program that says `must not panic` can use any of them. The proofs assume that
+Stet's standard library keeps its claims, and that memory doesn't run out. None of them rests on a
+call checking its own answer at run time.
 
 ## What's only tested
 - That a bracket which overlaps several earlier ones is listed once, with the one that reaches

@@ -21,7 +21,7 @@ fn Base.new(source: Source, range: Bracket) -> Base {
 // Returns the bounds on the share of the base that's in a bracket of the range, or none if the base
 // must be empty.
 fn Base.share(self, bracket: Bracket) -> ShareBounds? {
-  proved require @range.contains(bracket)
+  require @range.contains(bracket)
   claim (result is none) == (@bounds.most == 0)
   claim if result is some(share) { share.is_tight_for(@source.rows, bracket, @range) }
 

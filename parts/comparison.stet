@@ -57,7 +57,7 @@ fn column_for(named: NamedSource, scheme: Scheme) -> Column {
 }
 
 fn cell_for(base: Base, bracket: Bracket) -> Cell {
-  proved require base.range.contains(bracket)
+  require base.range.contains(bracket)
   claim result.bracket == bracket and result.is_true_of(base.source, base.range)
 
   proof bounds_are_tight(base.source, bracket)

@@ -13,7 +13,7 @@ MedianBounds is Shown {
 
 // Returns none if the base must be empty.
 fn Base.median(self, scheme: Scheme) -> MedianBounds? {
-  proved require scheme.span() == @range
+  require scheme.span() == @range
   claim (result is none) == (@bounds.most == 0)
   claim if result is some(median) { median.is_tight_for(@source.rows, scheme) }
 
@@ -26,7 +26,7 @@ type Extreme = lowest | highest
 // The median is in the first bracket by whose end half of the base has been counted. So it's lowest
 // where the largest such share reaches a half, and highest where the smallest does.
 fn Base.median_at(self, extreme: Extreme, scheme: Scheme) -> Bracket {
-  proved require scheme.span() == @range and @bounds.most > 0
+  require scheme.span() == @range and @bounds.most > 0
   claim if extreme is :lowest { is_lowest_median(result, @source.rows, scheme) }
   claim if extreme is :highest { is_highest_median(result, @source.rows, scheme) }
 
@@ -61,7 +61,7 @@ fn Base.median_at(self, extreme: Extreme, scheme: Scheme) -> Bracket {
 
 // The share of a base that isn't always empty, in this bracket and all of those below it.
 fn Base.share_up_to(self, bracket: Bracket) -> ShareBounds {
-  proved require @bounds.most > 0 and @range.contains(bracket)
+  require @bounds.most > 0 and @range.contains(bracket)
   claim result.most.is_under_half() == not may_reach_half(@source.rows, bracket, @range)
   claim result.least.is_under_half() == may_miss_half(@source.rows, bracket, @range)
 
