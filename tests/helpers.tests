@@ -1,5 +1,5 @@
 // Small brackets for generated tests, and a model that knows a bracket only as a set of numbers.
-import brackets { Bracket, Column, NamedSource, Row, Scheme, Source, compare }
+import brackets { Bounds, Bracket, Column, NamedSource, Row, Scheme, Source, compare }
 
 const bottom = Int.min_value()
 const top = Int.max_value()
@@ -108,6 +108,10 @@ pub fn survey() -> Source { Source.new([row(18, 24, 40), row(25, 64, 60)]) }
 pub fn census() -> Source {
   Source.new([row(0, 14, 30), row(15, 24, 20), row(25, 64, 50), open_row(65, 25)])
 }
+
+pub fn exactly(count: Int) -> Bounds { Bounds { least: count, most: count } }
+
+pub fn from_to(least: Int, most: Int) -> Bounds { Bounds { least, most } }
 
 // Whether one of the source's rows has the number.
 pub fn is_covered_by(source: Source, number: Int) -> Bool {
