@@ -131,11 +131,12 @@ pub spec fn Source.has_brackets_of(self, scheme: Scheme) -> Bool {
   @rows.size == scheme.brackets.size and every i, row in @rows { row.bracket == scheme.brackets[i] }
 }
 
-// This source has the scheme's brackets and the original's total, and each of its counts is that of
-// the original rows that lie wholly within the bracket.
+// This source has the scheme's brackets, and the original's total and coverage. Each of its counts
+// is that of the original rows that lie wholly within the bracket.
 pub spec fn Source.is_recoding(self, original: Source, scheme: Scheme) -> Bool {
   @has_brackets_of(scheme)
     and @total == original.total
+    and (every number: Int { @covers(number) == original.covers(number) })
     and every row in @rows { row.count == count_within(original.rows, row.bracket) }
 }
 

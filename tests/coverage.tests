@@ -1,5 +1,6 @@
 import brackets { Bracket, Source, common_range }
 import ./helpers { Ruler, Table, between, census, is_covered_by, north, open_row, row, survey }
+import ./history { History }
 
 test "the common range is what all of the sources cover" {
   expect common_range([census(), survey()]) == between(18, 64)
@@ -23,4 +24,12 @@ test "the common range has just the numbers that every source has" (samples: Lis
     .filter(number => sources.size > 0 and sources.all(source => is_covered_by(source, number)))
 
   expect (common_range(sources).map(range => ruler.members(range)) else []) == shared_numbers
+}
+
+test "the common range goes by what the originals asked" (a: History, b: History) {
+  ruler = each(Ruler.all)
+  both = [each(a.stages(ruler)), each(b.stages(ruler))]
+  range = common_range(both.map(derived => derived.source))
+  expect (range.map(bracket => ruler.members(bracket)) else [])
+    == ruler.numbers().filter(number => both.all(derived => derived.was_asked(number)))
 }

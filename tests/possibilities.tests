@@ -1,12 +1,15 @@
-// Checks a comparison against a model that gives each record every number that it could have.
-import brackets { Bounds, Bracket, Coverage, Fraction, MedianBounds, Scheme, Source }
-import ./helpers { Layout, Ruler, Table, column_of, is_covered_by }
+// Checks a comparison against a model that gives each record every number that it could have. Each
+// test tries a source that's made from rows, and what later calls make of it.
+import brackets { Bounds, Bracket, Coverage, Fraction, MedianBounds, Scheme }
+import ./helpers { Layout, Ruler, column_of }
+import ./history { Derived, History }
 
 // Every list of counts that the table's brackets could really have.
-fn possibilities(ruler: Ruler, source: Source, scheme: Scheme) -> List<List<Int>> {
+fn possibilities(ruler: Ruler, derived: Derived, scheme: Scheme) -> List<List<Int>> {
   var found: List<List<Int>> = [List.filled(scheme.brackets.size, 0)]
-  for record in source.rows.flat_map(each => List.filled(each.count, each.bracket)) {
+  for record in derived.source.rows.flat_map(each => List.filled(each.count, each.bracket)) {
     var places = ruler.members(record)
+      .filter(number => derived.was_asked(number))
       .map(number => scheme.brackets.find_where(bracket => bracket.has(number)))
 
     places.dedup()
@@ -29,9 +32,9 @@ fn bounds_of(counts: [Int]) -> Bounds? {
   Bounds { least: try counts.min(), most: try counts.max() }
 }
 
-fn is_true_coverage(coverage: Coverage, ruler: Ruler, source: Source, bracket: Bracket) -> Bool {
+fn is_true_coverage(coverage: Coverage, ruler: Ruler, derived: Derived, bracket: Bracket) -> Bool {
   numbers = ruler.members(bracket)
-  covered = numbers.filter(number => is_covered_by(source, number))
+  covered = numbers.filter(number => derived.was_asked(number))
   match coverage {
     :covered => covered == numbers
     :partly_covered(some_of) => covered == ruler.members(some_of) and covered != numbers
@@ -39,24 +42,37 @@ fn is_true_coverage(coverage: Coverage, ruler: Ruler, source: Source, bracket: B
   }
 }
 
-test "coverage, counts and the base match the model" (sample: Table, layout: Layout) {
+test "coverage, counts and the base match the model" (history: History, layout: Layout) {
   ruler = each(Ruler.all)
-  source = ruler.source(sample)
+  derived = each(history.stages(ruler))
   scheme = ruler.scheme(layout)
-  column = column_of(source, scheme.brackets)
-  possible = possibilities(ruler, source, scheme)
+  column = column_of(derived.source, scheme.brackets)
+  possible = possibilities(ruler, derived, scheme)
 
-  expect is_true_coverage(column.coverage, ruler, source, scheme.span())
+  expect is_true_coverage(column.coverage, ruler, derived, scheme.span())
   expect column.base == bounds_of(possible.map(counts => counts.sum()))
   expect column.cells.map(cell => cell.bracket) == scheme.brackets
   for at, cell in column.cells {
-    expect is_true_coverage(cell.coverage, ruler, source, cell.bracket)
+    expect is_true_coverage(cell.coverage, ruler, derived, cell.bracket)
     if cell.coverage is :not_covered {
       expect cell.count is none
     } else {
       expect cell.count == bounds_of(possible.map(counts => counts[at]))
     }
+
+    expect derived.source.bounds(cell.bracket) == bounds_of(possible.map(counts => counts[at]))
   }
+}
+
+test "whatever the original's records could give, a later source allows" (
+  history: History,
+  layout: Layout,
+) {
+  ruler = each(Ruler.all)
+  stages = history.stages(ruler)
+  scheme = ruler.scheme(layout)
+  allowed = Set.of(possibilities(ruler, stages[stages.size - 1], scheme))
+  expect possibilities(ruler, stages[0], scheme).all(counts => allowed.has(counts))
 }
 
 // A share is kept as a count and a base.
@@ -67,13 +83,13 @@ fn is_lowest_terms_of(fraction: Fraction, share: (Int, Int)) -> Bool {
     and fraction.numerator.gcd(fraction.denominator) == 1
 }
 
-test "a share's ends are the smallest and largest in the model" (sample: Table, layout: Layout) {
+test "a share's ends are the smallest and largest in the model" (history: History, layout: Layout) {
   ruler = each(Ruler.all)
-  source = ruler.source(sample)
+  derived = each(history.stages(ruler))
   scheme = ruler.scheme(layout)
-  possible = possibilities(ruler, source, scheme).filter(counts => counts.sum() > 0)
+  possible = possibilities(ruler, derived, scheme).filter(counts => counts.sum() > 0)
 
-  for at, cell in column_of(source, scheme.brackets).cells {
+  for at, cell in column_of(derived.source, scheme.brackets).cells {
     expect (cell.share is none) == (possible.is_empty() or cell.coverage is :not_covered)
     if cell.share is some(share) {
       var shares = possible.map(counts => (counts[at], counts.sum()))
@@ -91,13 +107,16 @@ fn median_index(counts: [Int]) -> Int? {
   if records.is_empty() { none } else { records[(records.size - 1) / 2] }
 }
 
-test "the median's ends are the lowest and highest in the model" (sample: Table, layout: Layout) {
+test "the median's ends are the lowest and highest in the model" (
+  history: History,
+  layout: Layout,
+) {
   ruler = each(Ruler.all)
-  source = ruler.source(sample)
+  derived = each(history.stages(ruler))
   scheme = ruler.scheme(layout)
-  indexes = bounds_of(possibilities(ruler, source, scheme).filter_map(median_index))
+  indexes = bounds_of(possibilities(ruler, derived, scheme).filter_map(median_index))
 
-  expect column_of(source, scheme.brackets).median == indexes.map(at => MedianBounds {
+  expect column_of(derived.source, scheme.brackets).median == indexes.map(at => MedianBounds {
     lowest: scheme.brackets[at.least],
     highest: scheme.brackets[at.most],
   })
