@@ -15,14 +15,16 @@
 4. Every source fits the common brackets, and they're as fine as that allows. They have every shared
    boundary, and don't depend on the order of the sources.
 5. An open-ended record only goes into an open bracket, and the common brackets keep every open end.
-6. The true count is never outside the reported bounds, and each bound could really be the count.
+6. The true count is never outside the reported bounds, and each bound could really be the count,
+   with every record inside the covered range.
 7. What a refusal says is true, and what it names is really at fault. A list of gaps and overlaps
    has every gap once, and names every bracket that overlaps another.
 8. Whatever numbers the records really had, the true count, base, share and median are within what a
    comparison reports, and each reported end could really happen. A share's count and base come from
    the same numbers, and numbers that leave the base empty give no share and no median.
 9. A comparison never shows a count for a bracket that a source didn't cover, and always marks one
-   that it covered in part. A source covers its lowest bracket to its highest, empty rows included.
+   that it covered in part. A source covers the range of the rows that it was first made from, empty
+   ones included. Recoding and harmonizing never change that, and no record lies outside it.
 10. A comparison never fails, and its work grows with the rows plus the cells, never with the counts.
 11. A source that's converted to a larger unit has exactly the original's total. Each row keeps its
     count, and its closed ends are divided and rounded down. An open end stays open.
@@ -37,6 +39,8 @@
   the sources' ranges.
 - An empty open row may be recoded into closed brackets, such as "65 and over" into a scheme that
   stops at 120.
+- `recode` and `to_larger_unit` go by a row's whole bracket, even where the source covers only part
+  of it. So a survey of 18 and over with a row "15 to 24" can't be recoded into "18 to 24".
 - Harmonized sources' rows always line up, whatever that costs in memory.
 - A bracket that reaches the smallest or the largest Int is open at that end.
 - An empty row still shapes the common brackets, so they depend on the sources' brackets alone.

@@ -69,6 +69,19 @@ cover one range, that's no more rows than they had. If they don't, it can be far
 that each have a bracket of their own take 1.5 GB. In that case, pass all of their brackets to
 `Scheme.finest_for`, and call `source.recode` on one at a time.
 
+## What a source covers
+A source covers the range of the rows that it was first made from, empty ones included. Recoding and
+harmonizing never change that. A survey of 18 to 64 that's harmonized with a census gains an empty
+row for 65 and over, but `compare` still calls that "not covered".
+
+- No record lies outside the covered range, so bounds, shares and medians treat each row as cut to
+  it. If that survey has a row "15 to 24", its count for "15 to 17" is exactly 0.
+- Sources that cover different ranges aren't equal, even if their rows are. `Source.new(source.rows)`
+  makes a new source, which covers all of those rows.
+- Records can't say what was asked, so `Source.tally` gives a source that covers its whole scheme.
+  Adults who are tallied into brackets for all ages show "exactly 0" children. To avoid that, tally
+  into the brackets that were asked, and then `recode`.
+
 ## Converting to a larger unit
 The divisor says how many of the old unit make one of the new. Numbers convert as ages do, in
 completed units, so 23 months is 1 year, and −1 cent is −1 dollar. Each row keeps its count, and an
@@ -137,7 +150,7 @@ Median       in 25 to 64                        in 25 to 64
 
 | Field | What it holds |
 |-|-|
-| `cell.coverage` | `:covered`, `:partly_covered(part)` or `:not_covered`. A source covers its lowest bracket to its highest, empty rows included. |
+| `cell.coverage` | `:covered`, `:partly_covered(part)` or `:not_covered`. |
 | `cell.count` | The same bounds as `source.bounds`, or none if the cell isn't covered. |
 | `cell.share` | The `least` and `most` that the count divided by the base could be. Each has a `numerator` and a `denominator`, in lowest terms. It's none if the cell isn't covered, or if the base must be empty. |
 | `column.coverage` | How much of the table's whole range the source covers. |
@@ -156,13 +169,8 @@ with the counts. A test that compares and prints a million rows in half a millio
 100,000 sources, takes under 2 seconds and about 310 MB.
 
 ## What's proved
-Each rule is about the rows of the source that you pass in. A source that was recoded, harmonized or
-converted doesn't remember its original:
-- It may be called covered where the original wasn't. A survey of 18 to 64 that's harmonized with a
-  census of all ages gains empty rows, so `compare` shows "exactly 0" for 65 and over. Give `compare`
-  and `common_range` the sources from before they were recoded or harmonized. A converted source
-  covers the whole of its first and last units, even if the original had only part of them.
-- Once rows are merged, the bounds still hold the true count, but may be wider than the original's.
+Each rule is about the source that you pass in. A recoded or harmonized source remembers what its
+original covered, but not its rows, so its bounds may be wider than the original's.
 
 **Checking**
 - Brackets are accepted exactly when there's at least one, with no gap or overlap. A source also

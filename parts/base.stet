@@ -9,12 +9,14 @@ type Base {
   // The rows whose records may be in the range or out of it. There's at most one at each end.
   straddlers: List<Row>,
 }
-  claim @bounds.least == count_within(@source.rows, @range)
-  claim @bounds.most == count_overlapping(@source.rows, @range)
-  claim @straddlers == @source.rows.filter(row => row.bracket.is_partly_in(@range))
+  claim @bounds.least == count_within(@source.cut_rows(), @range)
+  claim @bounds.most == count_overlapping(@source.cut_rows(), @range)
+  claim @straddlers == @source.cut_rows().filter(row => row.bracket.is_partly_in(@range))
 
 fn Base.new(source: Source, range: Bracket) -> Base {
-  straddlers = source.rows.filter(row => row.bracket.is_partly_in(range))
+  straddlers = source.rows
+    .map(row => row.cut_to(source.covered))
+    .filter(row => row.bracket.is_partly_in(range))
   Base { source, range, bounds: source.bounds(range), straddlers }
 }
 
@@ -23,10 +25,10 @@ fn Base.new(source: Source, range: Bracket) -> Base {
 fn Base.share(self, bracket: Bracket) -> ShareBounds? {
   require @range.contains(bracket)
   claim (result is none) == (@bounds.most == 0)
-  claim if result is some(share) { share.is_tight_for(@source.rows, bracket, @range) }
+  claim if result is some(share) { share.is_tight_for(@source.cut_rows(), bracket, @range) }
 
-  proof straddlers_complete_the_bases(@source.rows, @straddlers, bracket, @range)
-  proof extremes_are_ordered(@source.rows, bracket, @range)
+  proof straddlers_complete_the_bases(@source.cut_rows(), @straddlers, bracket, @range)
+  proof extremes_are_ordered(@source.cut_rows(), bracket, @range)
 
   // The count and the base can't be bounded apart, since a straddler's records change both. For the
   // smallest share, they join the base only if they can do so outside the bracket. For the largest,
@@ -39,7 +41,7 @@ fn Base.share(self, bracket: Bracket) -> ShareBounds? {
   smallest = Fraction.reduced(count.least, @bounds.least + beside)
   largest = Fraction.reduced(count.most, @bounds.least + inside)
 
-  proof extremes_are_tight(@source.rows, bracket, @range, smallest, largest)
+  proof extremes_are_tight(@source.cut_rows(), bracket, @range, smallest, largest)
 
   // If one of those leaves the base empty, any record in the base has to be on the other's side, so
   // the other is the only share.

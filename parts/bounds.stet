@@ -14,10 +14,11 @@ Bounds is Shown {
   }
 }
 
-// Returns the bounds on how many of the source's records have a number in the bracket.
+// Returns the bounds on how many of the source's records have a number in the bracket. None has one
+// outside the covered range.
 pub fn Source.bounds(self, bracket: Bracket) -> Bounds {
-  claim result.least == count_within(@rows, bracket)
-  claim result.most == count_overlapping(@rows, bracket)
+  claim result.least == count_within(@cut_rows(), bracket)
+  claim result.most == count_overlapping(@cut_rows(), bracket)
   claim 0 <= result.least <= result.most <= @total
 
   // Only the overlapping rows are visited, so bounding each bracket of a large scheme stays cheap.
@@ -26,12 +27,12 @@ pub fn Source.bounds(self, bracket: Bracket) -> Bounds {
 
   var least = 0, most = 0
   for at in start..end {
-    invariant least == count_within(@rows[..at], bracket)
-    invariant most == count_overlapping(@rows[..at], bracket)
+    invariant least == count_within(@cut_rows()[..at], bracket)
+    invariant most == count_overlapping(@cut_rows()[..at], bracket)
     invariant 0 <= least <= most <= @rows[..at].sum(row => row.count)
 
-    row = @rows[at]
-    most += row.count
+    row = @rows[at].cut_to(@covered)
+    if bracket.overlaps(row.bracket) { most += row.count }
     if bracket.contains(row.bracket) { least += row.count }
   }
 
@@ -41,19 +42,19 @@ pub fn Source.bounds(self, bracket: Bracket) -> Bounds {
 // Returns the bounds for the records of all the sources together. Each is bounded in its own
 // brackets, so this can be tighter than bounding them after they've been harmonized.
 pub fn pooled_bounds(sources: [Source], bracket: Bracket) -> Bounds fails BadCount {
-  spec exact_most = sources.sum(source => count_overlapping(source.rows, bracket))
+  spec exact_most = sources.sum(source => count_overlapping(source.cut_rows(), bracket))
 
   claim fails == (exact_most > Int.max_value())
   claim never fails :negative(_)
   claim if succeeds {
-    result.least == sources.sum(source => count_within(source.rows, bracket))
+    result.least == sources.sum(source => count_within(source.cut_rows(), bracket))
   }
 
   claim if succeeds { result.most == exact_most }
 
   var least = 0, most = 0
   for at, source in sources {
-    invariant most == sources[..at].sum(each => count_overlapping(each.rows, bracket))
+    invariant most == sources[..at].sum(each => count_overlapping(each.cut_rows(), bracket))
 
     bounds = source.bounds(bracket)
     most = most.checked_add(bounds.most) else fail :total_too_large

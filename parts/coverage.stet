@@ -1,5 +1,5 @@
-// Which numbers a source asked about. It covers the range from its lowest bracket to its highest,
-// empty rows included.
+// Which numbers a source asked about. It covers the range of the rows that it was first made from,
+// empty ones included, and none of its records lies outside that.
 
 part of brackets
 
@@ -21,7 +21,7 @@ pub fn common_range(sources: [Source]) -> Bracket? {
   if sources.is_empty() { return none }
 
   var common = Bracket.any_number()
-  for source in sources { common = try common.intersection(source.span()) }
+  for source in sources { common = try common.intersection(source.covered) }
 
   common
 }
@@ -29,17 +29,14 @@ pub fn common_range(sources: [Source]) -> Bracket? {
 fn Source.coverage(self, bracket: Bracket) -> Coverage {
   claim result.is_true_of(self, bracket)
 
-  covered = @span().intersection(bracket) else return :not_covered
+  covered = @covered.intersection(bracket) else return :not_covered
   if covered == bracket { :covered } else { :partly_covered(covered) }
 }
 
-// The same as `scheme().span()`, without a copy of the brackets.
-fn Source.span(self) -> Bracket {
-  claim every number: Int { result.has(number) == @covers(number) }
-
-  // This brings in what's proved of a scheme's span.
-  prove @scheme().span().first == @rows[0].bracket.first
-  Bracket { first: @rows[0].bracket.first, last: @rows[@rows.size - 1].bracket.last }
+// Narrows a row to the numbers that its records could have. One that's wholly outside the covered
+// range has no records, so it can stay as it is.
+fn Row.cut_to(self, covered: Bracket) -> Row {
+  Row { ..self, bracket: @bracket.intersection(covered) else @bracket }
 }
 
 // Returns the numbers that are in both brackets, or none if there aren't any.
@@ -48,6 +45,13 @@ fn Bracket.intersection(self, other: Bracket) -> Bracket? {
   Bracket { first: max(@first, other.first), last: min(@last, other.last) }
 }
 
-pub spec fn Source.covers(self, number: Int) -> Bool {
-  any row in @rows { row.bracket.has(number) }
+pub spec fn Source.covers(self, number: Int) -> Bool { @covered.has(number) }
+
+pub spec fn Source.covers_just_its_rows(self) -> Bool {
+  every number: Int {
+    @covers(number) == any row in @rows { row.bracket.has(number) }
+  }
 }
+
+// The rows that bounds, shares and medians go by.
+pub spec fn Source.cut_rows(self) -> [Row] { @rows.map(row => row.cut_to(@covered)) }

@@ -6,10 +6,17 @@ pub data Row { bracket: Bracket, count: Int }
 
 // How many of a source's records are in each of its brackets. The rows are in ascending order, with
 // no gap or overlap.
-pub type Source { pub readonly rows: List<Row>, pub readonly total: Int }
+pub type Source {
+  pub readonly rows: List<Row>,
+  pub readonly total: Int,
+  // The range that was asked about. After recoding, the rows may reach further than this, or less
+  // far.
+  covered: Bracket,
+}
   claim is_unbroken(@rows.map(row => row.bracket))
   claim every row in @rows { row.count >= 0 }
   claim @total == @rows.sum(row => row.count)
+  claim every row in @rows { row.count == 0 or @covered.overlaps(row.bracket) }
 
 Source is Equal
 
@@ -24,11 +31,12 @@ BadCount is Shown {
   }
 }
 
-// Checks the rows, which may come in any order.
+// Checks the rows, which may come in any order. The source covers all of them, even the empty ones.
 pub fn Source.new(rows: [Row]) -> Source fails BadScheme | BadCount {
   claim succeeds == (is_sound(rows.map(row => row.bracket)) and has_valid_counts(rows))
   claim if succeeds { is_permutation(result.rows, rows) }
   claim if succeeds { result.total == rows.sum(row => row.count) }
+  claim if succeeds { result.covers_just_its_rows() }
   claim if fails BadScheme { faults } {
     faults.size > 0 and are_faults_of(faults, rows.map(row => row.bracket))
   }
@@ -40,14 +48,17 @@ pub fn Source.new(rows: [Row]) -> Source fails BadScheme | BadCount {
   brackets = sorted.map(row => row.bracket)
   proof order_is_irrelevant(brackets, rows.map(row => row.bracket))
   check_layout(brackets)
-  Source { rows: sorted, total }
+  Source { rows: sorted, total, covered: Scheme { brackets }.span() }
 }
 
-// Counts records into a scheme's brackets, given the bracket of each.
+// Counts records into a scheme's brackets, given the bracket of each. Records can't say what was
+// asked, so the source covers the whole scheme.
 pub fn Source.tally(scheme: Scheme, records: [Bracket]) -> Source fails RecordMisfit {
   claim succeeds == every record in records { scheme.can_hold(record) }
   claim if succeeds {
-    result.has_brackets_of(scheme) and result.total == records.size
+    result.has_brackets_of(scheme)
+      and result.total == records.size
+      and result.covers_just_its_rows()
   }
 
   claim if succeeds {
@@ -66,7 +77,7 @@ pub fn Source.tally(scheme: Scheme, records: [Bracket]) -> Source fails RecordMi
     rows[at].count += 1
   }
 
-  Source { rows, total: records.size }
+  Source { rows, total: records.size, covered: scheme.span() }
 }
 
 // Returns the source's brackets without their counts.
@@ -78,6 +89,7 @@ pub fn Source.scheme(self) -> Scheme {
 
 // Adds the source's counts up into a scheme's brackets. It fails if a row that has records doesn't
 // lie within one of them. An empty row may straddle anything, since there's nothing to guess.
+// The result covers what this source does, however far the scheme reaches.
 pub fn Source.recode(self, scheme: Scheme) -> Source fails Misfit {
   claim succeeds == every row in @rows { row.count == 0 or scheme.can_hold(row.bracket) }
   claim if succeeds { result.is_recoding(self, scheme) }
@@ -94,7 +106,7 @@ pub fn Source.recode(self, scheme: Scheme) -> Source fails Misfit {
     }
   }
 
-  Source { rows, total: @total }
+  Source { rows, total: @total, covered: @covered }
 }
 
 fn empty_rows(scheme: Scheme) -> List<Row> {

@@ -55,7 +55,7 @@ pub fn Source.to_larger_unit(self, divisor: Int) -> Source fails BadConversion {
     conversion_keeps_order(@rows[i].bracket, @rows[j].bracket, divisor)
   }
 
-  Source { rows, total: @total }
+  Source { rows, total: @total, covered: @covered.to_larger_unit(divisor) }
 }
 
 fn Bracket.to_larger_unit(self, divisor: Int) -> Bracket {

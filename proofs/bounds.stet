@@ -37,9 +37,9 @@ spec fn is_possible(count: Int, rows: [Row], bracket: Bracket) -> Bool {
 }
 
 pub proof fn bounds_are_tight(source: Source, bracket: Bracket) {
-  claim source.bounds(bracket).is_tight_for(source.rows, bracket)
+  claim source.bounds(bracket).is_tight_for(source.cut_rows(), bracket)
 
-  sums_are_tight(source.bounds(bracket), source.rows, bracket)
+  sums_are_tight(source.bounds(bracket), source.cut_rows(), bracket)
 }
 
 pub proof fn pooled_bounds_are_tight(sources: [Source], bracket: Bracket) {
@@ -61,14 +61,14 @@ pub proof fn exact_means_known(bounds: Bounds, rows: [Row], bracket: Bracket) {
   }
 }
 
-pub spec fn rows_of(sources: [Source]) -> [Row] { sources.flat_map(source => source.rows) }
+pub spec fn rows_of(sources: [Source]) -> [Row] { sources.flat_map(source => source.cut_rows()) }
 
 proof fn sums_can_be_pooled(sources: [Source], bracket: Bracket) {
   claim every row in rows_of(sources) { row.count >= 0 }
   claim count_within(rows_of(sources), bracket)
-    == sources.sum(source => count_within(source.rows, bracket))
+    == sources.sum(source => count_within(source.cut_rows(), bracket))
   claim count_overlapping(rows_of(sources), bracket)
-    == sources.sum(source => count_overlapping(source.rows, bracket))
+    == sources.sum(source => count_overlapping(source.cut_rows(), bracket))
 }
 
 proof fn sums_are_tight(bounds: Bounds, rows: [Row], bracket: Bracket) {

@@ -6,9 +6,13 @@ part of brackets
 pub spec fn Column.is_true_of(self, source: Source, scheme: Scheme) -> Bool {
   range = scheme.span()
   @coverage.is_true_of(source, range)
-    and @base.is_tight_for(source.rows, range)
+    and @base.is_tight_for(source.cut_rows(), range)
     and (@median is none) == (@base.most == 0)
-    and (if @median is some(median) { median.is_tight_for(source.rows, scheme) } else { true })
+    and (if @median is some(median) {
+      median.is_tight_for(source.cut_rows(), scheme)
+    } else {
+      true
+    })
     and @cells.size == scheme.brackets.size
     and every i, cell in @cells {
       cell.bracket == scheme.brackets[i] and cell.is_true_of(source, range)
@@ -20,10 +24,10 @@ pub spec fn Column.is_true_of(self, source: Source, scheme: Scheme) -> Bool {
 pub spec fn Cell.is_true_of(self, source: Source, range: Bracket) -> Bool {
   @coverage.is_true_of(source, @bracket)
     and (@count is none) == (@coverage is :not_covered)
-    and (@share is none) == (@count is none or count_overlapping(source.rows, range) == 0)
-    and (if @count is some(count) { count.is_tight_for(source.rows, @bracket) } else { true })
+    and (@share is none) == (@count is none or count_overlapping(source.cut_rows(), range) == 0)
+    and (if @count is some(count) { count.is_tight_for(source.cut_rows(), @bracket) } else { true })
     and (if @share is some(share) {
-      share.is_tight_for(source.rows, @bracket, range)
+      share.is_tight_for(source.cut_rows(), @bracket, range)
     } else {
       true
     })

@@ -80,7 +80,11 @@ test "recoding counts and tallying records both match the model" (sample: Table,
 
   if expected.sum(each => each.count) == records.size {
     expect source.recode(scheme).rows == expected
-    expect Source.tally(scheme, records) == source.recode(scheme)
+    expect Source.tally(scheme, records) == Source.new(expected)
+
+    // Sources that cover different ranges aren't equal, even if their rows are.
+    is_same_range = scheme.span() == source.scheme().span()
+    expect (Source.tally(scheme, records) == source.recode(scheme)) == is_same_range
   } else {
     // The records are in the order of their rows, so each call stops at the same bracket.
     index = try records.find_where(
