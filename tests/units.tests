@@ -1,5 +1,5 @@
-import brackets { BadConversion, Bounds, Bracket, Row, Scheme, Source, harmonize }
-import ./helpers { Ruler, Table, between, counts_of, open_row, row }
+import brackets { BadConversion, Bounds, Bracket, Row, Scheme, Source, common_range, harmonize }
+import ./helpers { Ruler, Table, between, census, column_of, counts_of, open_row, row }
 
 const smallest = Int.min_value()
 const largest = Int.max_value()
@@ -83,6 +83,59 @@ test "rows that would overlap are refused, lowest first, until they're merged" {
 test "a source may start and stop partway through a unit" {
   months = Source.new([row(6, 23, 7), row(24, 50, 8)])
   expect months.to_larger_unit(12).rows == [row(0, 1, 7), row(2, 4, 8)]
+}
+
+fn nutrition() -> Source { Source.new([row(6, 11, 60), row(12, 59, 480)]) }
+
+fn printed_cells(source: Source, brackets: [Bracket]) -> List<Text> {
+  column_of(source, brackets).cells.map(cell => "{cell}")
+}
+
+test "a year that was only partly asked is marked" {
+  whole_years = Scheme.new([between(0, 11), between(12, 59)])
+  years = each(nutrition(), nutrition().recode(whole_years)).to_larger_unit(12)
+  expect years.rows == [row(0, 0, 60), row(1, 4, 480)]
+  expect printed_cells(years, years.scheme().brackets)
+    == ["exactly 60 (11.1%), only part of 0", "exactly 480 (88.9%)"]
+
+  expect column_of(years, years.scheme().brackets).coverage == :partly_covered(between(0, 4))
+  expect common_range([years, census()]) == between(1, 4)
+  expect printed_cells(harmonize([years, census()]).sources[0], [between(0, 14)])
+    == ["exactly 540 (100.0%), 0 to 4 only, only part of 0"]
+}
+
+test "the last unit may be partial, or both ends" {
+  years = Source.new([row(0, 11, 30), row(12, 24, 26)]).to_larger_unit(12)
+  expect years.rows == [row(0, 0, 30), row(1, 2, 26)]
+  expect printed_cells(years, [between(0, 1), between(2, 2)])
+    == ["between 30 and 56 (53.5% to 100.0%)", "between 0 and 26 (0.0% to 46.5%), only part of 2"]
+
+  expect common_range([years]) == between(0, 1)
+
+  both = Source.new([row(6, 18, 5)]).to_larger_unit(12)
+  expect printed_cells(both, [between(0, 1)]) == ["exactly 5 (100.0%), only part of 0 and 1"]
+  expect common_range([both]) is none
+}
+
+test "a source may cover no whole unit" {
+  newborns = Source.new([row(0, 27, 9)]).to_larger_unit(365)
+  expect printed_cells(newborns, [between(0, 0)]) == ["exactly 9 (100.0%), only part of 0"]
+  expect common_range([newborns]) is none
+}
+
+test "a partial unit stays marked through another conversion" {
+  decades = Source.new([row(6, 119, 50)]).to_larger_unit(12).to_larger_unit(10)
+  expect printed_cells(decades, [between(0, 0)]) == ["exactly 50 (100.0%), only part of 0"]
+}
+
+test "an end that's open, or on a whole unit, isn't partial" {
+  years = each(
+    Source.new([row(0, 11, 30), row(12, 59, 80)]),
+    Source.new([Row { bracket: Bracket.at_most(11), count: 3 }, open_row(12, 4)]),
+  ).to_larger_unit(12)
+
+  expect column_of(years, years.scheme().brackets).coverage is :covered
+  expect common_range([years]) == years.scheme().span()
 }
 
 // Rounds down without `floor_div`, which the package uses.
