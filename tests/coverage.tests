@@ -1,5 +1,7 @@
 import brackets { Bracket, Source, common_range }
-import ./helpers { Ruler, Table, between, census, is_covered_by, north, open_row, row, survey }
+import ./helpers {
+  Ruler, Table, between, census, column_of, is_covered_by, north, open_row, row, survey,
+}
 import ./history { History }
 
 test "the common range is what all of the sources cover" {
@@ -28,8 +30,21 @@ test "the common range has just the numbers that every source has" (samples: Lis
 
 test "the common range goes by what the originals asked" (a: History, b: History) {
   ruler = each(Ruler.all)
-  both = [each(a.stages(ruler)), each(b.stages(ruler))]
+  both = [each(a.stages_on(ruler)), each(b.stages_on(ruler))]
   range = common_range(both.map(derived => derived.source))
   expect (range.map(bracket => ruler.members(bracket)) else [])
-    == ruler.numbers().filter(number => both.all(derived => derived.was_asked(number)))
+    == ruler.numbers().filter(number => both.all(derived => derived.was_wholly_asked(number)))
+}
+
+test "a unit is covered only if the original asked all of it" (history: History) {
+  ruler = each(Ruler.all)
+  derived = each(history.stages(ruler))
+  for unit in ruler.numbers().map(number => number.floor_div(derived.scale)) + ruler.numbers() {
+    cell = column_of(derived.source, [Bracket.exactly(unit)]).cells[0]
+    is_whole = derived.was_wholly_asked(unit)
+    expect (cell.count is not none) == derived.was_asked(unit)
+    expect (cell.coverage is :covered) == is_whole
+    expect "{cell}".ends_with(", only part of {unit}") == (derived.was_asked(unit) and not is_whole)
+    expect (common_range([derived.source]) is some(range) and range.has(unit)) == is_whole
+  }
 }

@@ -2,17 +2,19 @@
 import brackets { Bracket, Source, harmonize }
 import ./helpers { Layout, Ruler, Table }
 
-pub type Step = recode(Layout) | harmonize(Table)
+pub type Divisor = Int where 1 <= it <= 4
+
+pub type Step = recode(Layout) | harmonize(Table) | convert(Divisor)
 
 pub data History { sample: Table, steps: [Step?; 4] }
 
-// `asked` is the range of the original's rows.
-pub data Derived { source: Source, asked: Bracket }
+// `asked` is the range of the original's rows, and `scale` of its units make one of this source's.
+pub data Derived { source: Source, asked: Bracket, scale: Int }
 
 // Returns the original, and what it is after each step that isn't refused.
 pub fn History.stages(self, ruler: Ruler) -> List<Derived> {
   original = ruler.source(@sample)
-  var latest = Derived { source: original, asked: original.scheme().span() }
+  var latest = Derived { source: original, asked: original.scheme().span(), scale: 1 }
   var stages: List<Derived> = [latest]
   for step in @steps.filter_map(each => each) {
     latest = latest.after(step, ruler) catch _ { continue }
@@ -22,6 +24,11 @@ pub fn History.stages(self, ruler: Ruler) -> List<Derived> {
   stages
 }
 
+// The stages whose ends are still on the ruler. Only one with no gaps has them after a conversion.
+pub fn History.stages_on(self, ruler: Ruler) -> List<Derived> {
+  @stages(ruler).filter(stage => stage.scale == 1 or ruler is :small | :around_zero)
+}
+
 fn Derived.after(self, step: Step, ruler: Ruler) -> Derived {
   match step {
     :recode(layout) => Derived { ..self, source: @source.recode(ruler.scheme(layout)) }
@@ -29,7 +36,22 @@ fn Derived.after(self, step: Step, ruler: Ruler) -> Derived {
       ..self,
       source: harmonize([ruler.source(other), @source]).sources[1],
     }
+    :convert(divisor) => Derived {
+      ..self,
+      source: @source.to_larger_unit(divisor),
+      scale: @scale * divisor,
+    }
   }
 }
 
-pub fn Derived.was_asked(self, number: Int) -> Bool { @asked.has(number) }
+// How many of the original's numbers in this unit were asked about. An open end has no limit.
+fn Derived.asked_in(self, unit: Int) -> i128 {
+  var first = i128(unit) * @scale, last = first + @scale - 1
+  if @asked.low() is some(low) { first = max(first, low) }
+  if @asked.high() is some(high) { last = min(last, high) }
+  max(last - first + 1, 0)
+}
+
+pub fn Derived.was_asked(self, unit: Int) -> Bool { @asked_in(unit) > 0 }
+
+pub fn Derived.was_wholly_asked(self, unit: Int) -> Bool { @asked_in(unit) == @scale }

@@ -4,13 +4,19 @@ import brackets { Bounds, Bracket, Coverage, Fraction, MedianBounds, Scheme }
 import ./helpers { Layout, Ruler, column_of }
 import ./history { Derived, History }
 
-// Every list of counts that the table's brackets could really have.
-fn possibilities(ruler: Ruler, derived: Derived, scheme: Scheme) -> List<List<Int>> {
+// Every list of counts that the table's brackets could really have, if their unit is `divisor`
+// times the source's.
+fn possibilities(
+  ruler: Ruler,
+  derived: Derived,
+  scheme: Scheme,
+  divisor: Int = 1,
+) -> List<List<Int>> {
   var found: List<List<Int>> = [List.filled(scheme.brackets.size, 0)]
   for record in derived.source.rows.flat_map(each => List.filled(each.count, each.bracket)) {
     var places = ruler.members(record)
       .filter(number => derived.was_asked(number))
-      .map(number => scheme.brackets.find_where(bracket => bracket.has(number)))
+      .map(number => scheme.brackets.find_where(bracket => bracket.has(number.floor_div(divisor))))
 
     places.dedup()
     var next = Set<List<Int>>()
@@ -35,16 +41,17 @@ fn bounds_of(counts: [Int]) -> Bounds? {
 fn is_true_coverage(coverage: Coverage, ruler: Ruler, derived: Derived, bracket: Bracket) -> Bool {
   numbers = ruler.members(bracket)
   covered = numbers.filter(number => derived.was_asked(number))
+  is_whole = numbers.all(number => derived.was_wholly_asked(number))
   match coverage {
-    :covered => covered == numbers
-    :partly_covered(some_of) => covered == ruler.members(some_of) and covered != numbers
+    :covered => is_whole
+    :partly_covered(some_of) => covered == ruler.members(some_of) and not is_whole
     :not_covered => covered.is_empty()
   }
 }
 
 test "coverage, counts and the base match the model" (history: History, layout: Layout) {
   ruler = each(Ruler.all)
-  derived = each(history.stages(ruler))
+  derived = each(history.stages_on(ruler))
   scheme = ruler.scheme(layout)
   column = column_of(derived.source, scheme.brackets)
   possible = possibilities(ruler, derived, scheme)
@@ -69,10 +76,11 @@ test "whatever the original's records could give, a later source allows" (
   layout: Layout,
 ) {
   ruler = each(Ruler.all)
-  stages = history.stages(ruler)
+  stages = history.stages_on(ruler)
   scheme = ruler.scheme(layout)
-  allowed = Set.of(possibilities(ruler, stages[stages.size - 1], scheme))
-  expect possibilities(ruler, stages[0], scheme).all(counts => allowed.has(counts))
+  latest = stages[stages.size - 1]
+  allowed = Set.of(possibilities(ruler, latest, scheme))
+  expect possibilities(ruler, stages[0], scheme, latest.scale).all(counts => allowed.has(counts))
 }
 
 // A share is kept as a count and a base.
@@ -85,7 +93,7 @@ fn is_lowest_terms_of(fraction: Fraction, share: (Int, Int)) -> Bool {
 
 test "a share's ends are the smallest and largest in the model" (history: History, layout: Layout) {
   ruler = each(Ruler.all)
-  derived = each(history.stages(ruler))
+  derived = each(history.stages_on(ruler))
   scheme = ruler.scheme(layout)
   possible = possibilities(ruler, derived, scheme).filter(counts => counts.sum() > 0)
 
@@ -112,7 +120,7 @@ test "the median's ends are the lowest and highest in the model" (
   layout: Layout,
 ) {
   ruler = each(Ruler.all)
-  derived = each(history.stages(ruler))
+  derived = each(history.stages_on(ruler))
   scheme = ruler.scheme(layout)
   indexes = bounds_of(possibilities(ruler, derived, scheme).filter_map(median_index))
 
