@@ -1,12 +1,7 @@
 # Notes
 
 ## Open questions about the spec
-- Should a conversion merge rows that would overlap? In years, 0 to 17 months and 18 to 35 months
-  would be 0 to 1 and 1 to 2, which rule 1 forbids. For now it's refused, even if a row is empty,
-  since merging would lose detail unasked. The caller can merge them with `recode` first.
-- Should a conversion be refused if the source starts or stops partway through a new unit? For now
-  it isn't: 6 to 59 months becomes 0 to 4 years, as the ticket's rounding says. A comparison then
-  calls age 0 covered, although the original left out its first six months.
+None.
 
 ## Rules that must always hold
 1. Brackets with a gap or an overlap are never accepted, and sound ones are never refused.
@@ -28,8 +23,11 @@
 10. A comparison never fails, and its work grows with the rows plus the cells, never with the counts.
 11. A source that's converted to a larger unit has exactly the original's total. Each row keeps its
     count, and its closed ends are divided and rounded down. An open end stays open.
-12. A conversion is refused just when the divisor is under 1, or two rows would overlap. Its work
-    grows with the rows, never with the counts or the divisor.
+12. A conversion is refused just when the divisor is under 1, or two rows would overlap, even if one
+    is empty. Its work grows with the rows, never with the counts or the divisor.
+13. Where the covered range starts or stops partway through a new unit, that unit is partial, and it
+    stays so through every later call. An open end never is. A cell or column that holds one is
+    partly covered and names it, and the common range leaves it out.
 
 ## Other rules that a user would notice
 - Sources count different records, so one source's counts never narrow another's bounds.
@@ -41,6 +39,8 @@
   stops at 120.
 - `recode` and `to_larger_unit` go by a row's whole bracket, even where the source covers only part
   of it. So a survey of 18 and over with a row "15 to 24" can't be recoded into "18 to 24".
+- A source keeps which units are partial, but not how much of them it had. So two that differ only in
+  that are equal, and neither equals one that has the whole unit.
 - Harmonized sources' rows always line up, whatever that costs in memory.
 - A bracket that reaches the smallest or the largest Int is open at that end.
 - An empty row still shapes the common brackets, so they depend on the sources' brackets alone.

@@ -53,7 +53,7 @@ between "18 to 24" and "25 to 34". A **Scheme** is a set of brackets with no gap
 | `source.bounds(bracket)` | Returns the `least` and `most` records that could be in any bracket. |
 | `pooled_bounds(sources, bracket)` | Does the same for several sources' records together. |
 | `compare(named_sources, scheme)` | Gives each source's counts, shares and median in a scheme of your choice, as a table that prints. |
-| `common_range(sources)` | Returns the range that they all cover, or none. |
+| `common_range(sources)` | Returns the range that they all cover, without any partial unit, or none. |
 
 - Take bounds from the original sources, since recoding loses detail. Each bracket's bounds stand
   alone: two neighbors may not both reach their upper bounds at once.
@@ -100,8 +100,9 @@ Console.print("{years.scheme().brackets}")  // [0, 1, 2 and over]
 
 - Each boundary between two rows has to be a multiple of the divisor. "0 to 17" and "18 to 35" months
   are refused, since both would have age 1. Use `source.recode` to merge them first.
-- A source may start or stop partway through a unit, and then has the whole of it. So 6 to 59 months
-  becomes 0 to 4 years, and `compare` calls age 0 covered, although its first six months weren't.
+- If the covered range starts or stops partway through a new unit, that unit is **partial**. So 6 to
+  59 months becomes 0 to 4 years, and `compare` marks a cell that holds age 0 with "only part of 0".
+  The mark stays through later recoding, harmonizing and converting. An open end is never partial.
 
 ## Comparing sources
 Ordinary survey bands often harmonize to a single bracket, such as "18 and over". Then choose your
@@ -150,10 +151,11 @@ Median       in 25 to 64                        in 25 to 64
 
 | Field | What it holds |
 |-|-|
-| `cell.coverage` | `:covered`, `:partly_covered(part)` or `:not_covered`. |
+| `cell.coverage` | `:covered`, `:partly_covered(part)` or `:not_covered`. A cell that holds a partial unit is partly covered, even if `part` is its whole bracket. |
+| `cell.partial_units` | The partial units that it holds, in ascending order. A printed cell names them, but a `coverage` that's printed by itself doesn't. |
 | `cell.count` | The same bounds as `source.bounds`, or none if the cell isn't covered. |
 | `cell.share` | The `least` and `most` that the count divided by the base could be. Each has a `numerator` and a `denominator`, in lowest terms. It's none if the cell isn't covered, or if the base must be empty. |
-| `column.coverage` | How much of the table's whole range the source covers. |
+| `column.coverage`, `column.partial_units` | The same, for the table's whole range. |
 | `column.base` | The bounds on how many of the source's records lie in the table's range. |
 | `column.median` | The `lowest` and `highest` of the table's brackets that could hold the base's median, or none if the base must be empty. For an even base, the median is the lower of the two middle records. |
 

@@ -14,6 +14,8 @@ pub data Column {
   name: Text,
   // How much of the table's range the source covers.
   coverage: Coverage,
+  // The units in that range that were only partly asked about, in ascending order.
+  partial_units: List<Int>,
   // One for each of the table's brackets, in order.
   cells: List<Cell>,
   // How many of the source's records have a number in the table's range.
@@ -25,6 +27,8 @@ pub data Column {
 pub data Cell {
   bracket: Bracket,
   coverage: Coverage,
+  // The units in the bracket that were only partly asked about, in ascending order.
+  partial_units: List<Int>,
   // This is none if the bracket isn't covered. The source never asked, so 0 would mislead.
   count: Bounds?,
   // The count divided by the base. It's none if there's no count, or if the base must be empty.
@@ -50,6 +54,7 @@ fn column_for(named: NamedSource, scheme: Scheme) -> Column {
   Column {
     name: named.name,
     coverage: named.source.coverage(base.range),
+    partial_units: named.source.partial_units_in(base.range),
     cells: scheme.brackets.map(bracket => cell_for(base, bracket)),
     base: base.bounds,
     median: base.median(scheme),
@@ -62,6 +67,16 @@ fn cell_for(base: Base, bracket: Bracket) -> Cell {
 
   proof bounds_are_tight(base.source, bracket)
   coverage = base.source.coverage(bracket)
-  if coverage is :not_covered { return Cell { bracket, coverage, count: none, share: none } }
-  Cell { bracket, coverage, count: base.source.bounds(bracket), share: base.share(bracket) }
+  partial_units = base.source.partial_units_in(bracket)
+  if coverage is :not_covered {
+    return Cell { bracket, coverage, partial_units, count: none, share: none }
+  }
+
+  Cell {
+    bracket,
+    coverage,
+    partial_units,
+    count: base.source.bounds(bracket),
+    share: base.share(bracket),
+  }
 }

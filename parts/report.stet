@@ -9,7 +9,9 @@ Comparison is Shown {
       lines.push(@line("{bracket}", column => "{column.cells[at]}"))
     }
 
-    lines.push(@line("Coverage", column => "{column.coverage}"))
+    lines.push(
+      @line("Coverage", column => column.coverage.mark(@scheme.span(), column.partial_units))
+    )
     lines.push(@line("Base", column => column.base_text()))
     lines.push(@line("Median", column => column.median.map(median => "{median}") else "none"))
 
@@ -33,7 +35,20 @@ Cell is Shown {
   fn text(self) -> Text {
     count = @count else return "{@coverage}"
     figures = if @share is some(share) { "{count} ({share})" } else { "{count}" }
-    if @coverage is :covered { figures } else { "{figures}, {@coverage}" }
+    if @coverage is :covered { return figures }
+    "{figures}, {@coverage.mark(@bracket, @partial_units)}"
+  }
+}
+
+// Says how much of the bracket is covered, and names its partial units.
+fn Coverage.mark(self, bracket: Bracket, partial_units: [Int]) -> Text {
+  if partial_units.is_empty() { return "{self}" }
+
+  units = partial_units.map(unit => "{unit}").join(" and ")
+  if self == :partly_covered(bracket) {
+    "only part of {units}"
+  } else {
+    "{self}, only part of {units}"
   }
 }
 

@@ -12,11 +12,15 @@ pub type Source {
   // The range that was asked about. After recoding, the rows may reach further than this, or less
   // far.
   covered: Bracket,
+  // The ends of that range that were only partly asked about, which a conversion can leave.
+  partial_units: List<Int> = [],
 }
   claim is_unbroken(@rows.map(row => row.bracket))
   claim every row in @rows { row.count >= 0 }
   claim @total == @rows.sum(row => row.count)
   claim every row in @rows { row.count == 0 or @covered.overlaps(row.bracket) }
+  claim every unit in @partial_units { @covered.low() == unit or @covered.high() == unit }
+  claim is_strictly_ascending(@partial_units)
 
 Source is Equal
 
@@ -106,7 +110,7 @@ pub fn Source.recode(self, scheme: Scheme) -> Source fails Misfit {
     }
   }
 
-  Source { rows, total: @total, covered: @covered }
+  Source { rows, total: @total, covered: @covered, partial_units: @partial_units }
 }
 
 fn empty_rows(scheme: Scheme) -> List<Row> {
@@ -148,7 +152,7 @@ pub spec fn Source.has_brackets_of(self, scheme: Scheme) -> Bool {
 pub spec fn Source.is_recoding(self, original: Source, scheme: Scheme) -> Bool {
   @has_brackets_of(scheme)
     and @total == original.total
-    and (every number: Int { @covers(number) == original.covers(number) })
+    and @has_coverage_of(original)
     and every row in @rows { row.count == count_within(original.rows, row.bracket) }
 }
 

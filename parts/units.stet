@@ -18,7 +18,8 @@ BadConversion is Shown {
 }
 
 // Returns the source in a unit that's `divisor` times as large, so 12 turns months into years. Each
-// row keeps its count. Its closed ends are divided and rounded down, and an open end stays open.
+// row keeps its count. Its closed ends are divided and rounded down, and an open end stays open. A
+// unit that the source only partly covers is marked as partial in any comparison.
 //
 // It fails if a boundary between two rows isn't a multiple of the divisor, since both would then
 // have the unit that it falls in. To merge such rows, `recode` the source first.
@@ -55,7 +56,29 @@ pub fn Source.to_larger_unit(self, divisor: Int) -> Source fails BadConversion {
     conversion_keeps_order(@rows[i].bracket, @rows[j].bracket, divisor)
   }
 
-  Source { rows, total: @total, covered: @covered.to_larger_unit(divisor) }
+  Source {
+    rows,
+    total: @total,
+    covered: @covered.to_larger_unit(divisor),
+    partial_units: @partial_units_after(divisor),
+  }
+}
+
+// A closed end's new unit is partial if the covered range starts or stops partway through it, or if
+// the end was partial already.
+fn Source.partial_units_after(self, divisor: Int) -> List<Int> {
+  proved require divisor >= 1
+
+  var units = List<Int>()
+  if @covered.low() is some(low) and (low % divisor != 0 or @partial_units.has(low)) {
+    units.push(low.floor_div(divisor))
+  }
+
+  if @covered.high() is some(high) and ((high + 1) % divisor != 0 or @partial_units.has(high)) {
+    units.push_unique(high.floor_div(divisor))
+  }
+
+  units
 }
 
 fn Bracket.to_larger_unit(self, divisor: Int) -> Bracket {

@@ -6,6 +6,7 @@ part of brackets
 pub spec fn Column.is_true_of(self, source: Source, scheme: Scheme) -> Bool {
   range = scheme.span()
   @coverage.is_true_of(source, range)
+    and are_partial_units_of(@partial_units, source, range)
     and @base.is_tight_for(source.cut_rows(), range)
     and (@median is none) == (@base.most == 0)
     and (if @median is some(median) {
@@ -23,6 +24,7 @@ pub spec fn Column.is_true_of(self, source: Source, scheme: Scheme) -> Bool {
 // empty.
 pub spec fn Cell.is_true_of(self, source: Source, range: Bracket) -> Bool {
   @coverage.is_true_of(source, @bracket)
+    and are_partial_units_of(@partial_units, source, @bracket)
     and (@count is none) == (@coverage is :not_covered)
     and (@share is none) == (@count is none or count_overlapping(source.cut_rows(), range) == 0)
     and (if @count is some(count) { count.is_tight_for(source.cut_rows(), @bracket) } else { true })
@@ -36,13 +38,23 @@ pub spec fn Cell.is_true_of(self, source: Source, range: Bracket) -> Bool {
 pub spec fn Coverage.is_true_of(self, source: Source, bracket: Bracket) -> Bool {
   match self {
     :covered => every number: Int {
-      if bracket.has(number) { source.covers(number) }
+      if bracket.has(number) { source.covers_all_of(number) }
     }
-    :partly_covered(covered) => covered != bracket and every number: Int {
-      covered.has(number) == (bracket.has(number) and source.covers(number))
-    }
+    :partly_covered(covered) => (any number: Int {
+      bracket.has(number) and not source.covers_all_of(number)
+    })
+      and every number: Int {
+        covered.has(number) == (bracket.has(number) and source.covers(number))
+      }
     :not_covered => every number: Int {
       if bracket.has(number) { not source.covers(number) }
     }
+  }
+}
+
+pub spec fn are_partial_units_of(units: [Int], source: Source, bracket: Bracket) -> Bool {
+  is_strictly_ascending(units) and every unit: Int {
+    units.has(unit)
+      == (bracket.has(unit) and source.covers(unit) and not source.covers_all_of(unit))
   }
 }

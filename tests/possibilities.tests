@@ -49,6 +49,11 @@ fn is_true_coverage(coverage: Coverage, ruler: Ruler, derived: Derived, bracket:
   }
 }
 
+fn partial_units(ruler: Ruler, derived: Derived, bracket: Bracket) -> List<Int> {
+  ruler.members(bracket)
+    .filter(unit => derived.was_asked(unit) and not derived.was_wholly_asked(unit))
+}
+
 test "coverage, counts and the base match the model" (history: History, layout: Layout) {
   ruler = each(Ruler.all)
   derived = each(history.stages_on(ruler))
@@ -57,10 +62,12 @@ test "coverage, counts and the base match the model" (history: History, layout: 
   possible = possibilities(ruler, derived, scheme)
 
   expect is_true_coverage(column.coverage, ruler, derived, scheme.span())
+  expect column.partial_units == partial_units(ruler, derived, scheme.span())
   expect column.base == bounds_of(possible.map(counts => counts.sum()))
   expect column.cells.map(cell => cell.bracket) == scheme.brackets
   for at, cell in column.cells {
     expect is_true_coverage(cell.coverage, ruler, derived, cell.bracket)
+    expect cell.partial_units == partial_units(ruler, derived, cell.bracket)
     if cell.coverage is :not_covered {
       expect cell.count is none
     } else {

@@ -44,6 +44,20 @@ test "a column that wasn't asked differs from an empty one, and from an unsure o
   ]
 }
 
+test "a column's mark names its partial units" {
+  sources: List<(Str, Source)> = [
+    ("Late", Source.new([row(6, 11, 1), row(12, 59, 3)]).to_larger_unit(12)),
+    ("Short", Source.new([row(6, 11, 1), row(12, 30, 1)]).to_larger_unit(12)),
+  ]
+
+  expect report(sources, Scheme.new([between(0, 0), between(1, 4)])).lines()[..4] == [
+    "Bracket   Late                               Short",
+    "0         exactly 1 (25.0%), only part of 0  exactly 1 (50.0%), only part of 0",
+    "1 to 4    exactly 3 (75.0%)                  exactly 1 (50.0%), 1 to 2 only, only part of 2",
+    "Coverage  only part of 0                     0 to 2 only, only part of 0 and 2",
+  ]
+}
+
 test "with no sources, only the labels print" {
   expect report([], survey().scheme()) == "Bracket\n18 to 24\n25 to 64\nCoverage\nBase\nMedian"
 }

@@ -98,7 +98,11 @@ test "a year that was only partly asked is marked" {
   expect printed_cells(years, years.scheme().brackets)
     == ["exactly 60 (11.1%), only part of 0", "exactly 480 (88.9%)"]
 
-  expect column_of(years, years.scheme().brackets).coverage == :partly_covered(between(0, 4))
+  column = column_of(years, years.scheme().brackets)
+  expect column.coverage == :partly_covered(between(0, 4)) and column.partial_units == [0]
+  expect column.cells.map(cell => cell.coverage) == [:partly_covered(between(0, 0)), :covered]
+  expect column.cells.map(cell => cell.partial_units) == [[0], []]
+  expect "{column.cells[0].share?.least else panic("no share")}" == "1/9"
   expect common_range([years, census()]) == between(1, 4)
   expect printed_cells(harmonize([years, census()]).sources[0], [between(0, 14)])
     == ["exactly 540 (100.0%), 0 to 4 only, only part of 0"]
@@ -121,6 +125,9 @@ test "a source may cover no whole unit" {
   newborns = Source.new([row(0, 27, 9)]).to_larger_unit(365)
   expect printed_cells(newborns, [between(0, 0)]) == ["exactly 9 (100.0%), only part of 0"]
   expect common_range([newborns]) is none
+
+  // A source doesn't keep which part of the unit it had.
+  expect newborns == Source.new([row(28, 364, 9)]).to_larger_unit(365)
 }
 
 test "a partial unit stays marked through another conversion" {
@@ -164,5 +171,11 @@ test "a conversion matches the model, and is refused just if its rows are" (samp
     return
   }
 
-  expect source.to_larger_unit(divisor) == expected
+  converted = source.to_larger_unit(divisor)
+  expect converted.rows == expected.rows and converted.total == expected.total
+
+  // A source that's made from rows has no partial unit.
+  span = source.scheme().span()
+  edges = [span.low() else 0, span.high().map(high => high + 1) else 0]
+  expect (converted == expected) == edges.all(edge => edge % divisor == 0)
 }
