@@ -1,5 +1,5 @@
 import brackets { BadScheme, Bracket, Row, Scheme, Source, harmonize }
-import ./helpers { Ruler, Shape, Table, between, counts_of, row }
+import ./helpers { Ruler, Shape, Table, between, counts_of, open_row, row }
 
 test "the spec's two sources share only the bracket from 18 to 34" {
   both = harmonize([
@@ -40,6 +40,23 @@ test "a range between the sources gets an empty bracket" {
 test "an empty row's bracket still counts, so the common brackets don't depend on the counts" {
   both = harmonize([Source.new([row(0, 9, 0)]), Source.new([row(0, 4, 1), row(5, 9, 1)])])
   expect both.scheme.brackets == [between(0, 9)]
+}
+
+fn children() -> Source { Source.new([row(0, 4, 5), row(5, 17, 13)]) }
+
+test "harmonizing in steps keeps the brackets of a range that no earlier source covered" {
+  pensioners = Source.new([row(65, 79, 12), open_row(80, 4)])
+  workers = Source.new([row(18, 24, 7), row(25, 44, 26), row(45, 64, 25)])
+  all = harmonize(harmonize([children(), pensioners]).sources + [workers])
+
+  expect all.scheme.boundaries() == [0, 5, 18, 25, 45, 65, 80]
+  expect counts_of(all.sources[2]) == [0, 0, 7, 26, 25, 0, 0]
+  expect all == harmonize([children(), pensioners, workers])
+}
+
+test "an empty row that its source covers still merges another's brackets" {
+  both = harmonize([children(), Source.new([row(0, 17, 0), row(18, 64, 100)])])
+  expect both.scheme.brackets == [between(0, 17), between(18, 64)]
 }
 
 test "there has to be something to harmonize" {
