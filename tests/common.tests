@@ -1,5 +1,6 @@
 import brackets { BadScheme, Bracket, Row, Scheme, Source, harmonize }
 import ./helpers { Ruler, Shape, Table, between, counts_of, open_row, row }
+import ./history { History }
 
 test "the spec's two sources share only the bracket from 18 to 34" {
   both = harmonize([
@@ -69,11 +70,11 @@ test "one source is left as it is" (sample: Table) {
   expect harmonize([ruler.source(sample)]).sources == [ruler.source(sample)]
 }
 
-// The scheme is cut wherever one of the given brackets ends and none carries on.
-fn expect_finest(ruler: Ruler, scheme: Scheme, given: [Bracket]) {
+// The scheme is cut wherever one of the given brackets ends, and none that was asked carries on.
+fn expect_finest(ruler: Ruler, scheme: Scheme, given: [Bracket], asked: [Bracket]) {
   for n in ruler.cuts() {
     is_edge = given.any(bracket => bracket.has(n - 1) != bracket.has(n))
-    is_straddled = given.any(bracket => bracket.has(n - 1) and bracket.has(n))
+    is_straddled = asked.any(bracket => bracket.has(n - 1) and bracket.has(n))
     is_cut = scheme.brackets.any(bracket => bracket.has(n - 1) != bracket.has(n))
     expect is_cut == (is_edge and not is_straddled)
   }
@@ -86,7 +87,7 @@ test "the finest scheme for raw records matches the model" (first: Shape, rest: 
   ruler = each(Ruler.all)
   var records = rest.map(shape => ruler.bracket(shape))
   records.push(ruler.bracket(first))
-  expect_finest(ruler, Scheme.finest_for(records), records)
+  expect_finest(ruler, Scheme.finest_for(records), records, records)
   expect Scheme.finest_for(records.reversed() + records) == Scheme.finest_for(records)
 }
 
@@ -98,7 +99,7 @@ test "the common brackets and counts match the model" (a: Table, b: Table, c: Ta
   all = harmonize(sources)
   expect harmonize(sources.reversed()).scheme == all.scheme
   expect harmonize(sources.reversed()).sources == all.sources.reversed()
-  expect_finest(ruler, all.scheme, given)
+  expect_finest(ruler, all.scheme, given, given)
 
   for i, source in sources {
     expect counts_of(all.sources[i]).sum() == counts_of(source).sum()
@@ -106,4 +107,29 @@ test "the common brackets and counts match the model" (a: Table, b: Table, c: Ta
       source.rows.filter(each => ruler.is_within(each.bracket, common)).sum(each => each.count)
     })
   }
+}
+
+test "harmonizing in steps gives what a single call does" (a: Table, b: Table, c: Table, d: Table) {
+  ruler = each(Ruler.all)
+  sources = [a, b, c, d].map(sample => ruler.source(sample))
+  at = each(1..=sources.size)
+  expect harmonize(harmonize(sources[..at]).sources + sources[at..]) == harmonize(sources)
+
+  var so_far = harmonize(sources[..at])
+  for source in sources[at..] { so_far = harmonize(so_far.sources + [source]) }
+  expect so_far == harmonize(sources)
+}
+
+test "only a row that was asked about keeps a boundary out" (a: History, b: History) {
+  ruler = each(Ruler.all)
+  both = [each(a.stages_on(ruler)), each(b.stages_on(ruler))]
+  sources = both.map(derived => derived.source)
+  given = sources.flat_map(source => source.scheme().brackets)
+  asked = both.flat_map(derived => derived.source.scheme().brackets.filter(bracket => {
+    ruler.members(bracket).any(number => derived.was_asked(number))
+  }))
+
+  all = harmonize(sources)
+  expect_finest(ruler, all.scheme, given, asked)
+  expect all.sources == sources.map(source => source.recode(all.scheme))
 }
