@@ -8,7 +8,9 @@ None.
 2. Recoding never loses or invents a record: each source's total stays exactly what it was.
 3. A record only goes into a bracket that holds the whole of its own. It's never placed by a guess.
 4. Every source fits the common brackets, and they're as fine as that allows. They have every shared
-   boundary, and don't depend on the order of the sources.
+   boundary, and don't depend on the order of the sources. A row that's wholly outside its source's
+   covered range never keeps a boundary out. So for sources made from rows, harmonizing all of one
+   call's results with further sources gives the same brackets and counts as a single call.
 5. An open-ended record only goes into an open bracket, and the common brackets keep every open end.
 6. The true count is never outside the reported bounds, and each bound could really be the count,
    with every record inside the covered range.
@@ -43,7 +45,10 @@ None.
   that are equal, and neither equals one that has the whole unit.
 - Harmonized sources' rows always line up, whatever that costs in memory.
 - A bracket that reaches the smallest or the largest Int is open at that end.
-- An empty row still shapes the common brackets, so they depend on the sources' brackets alone.
+- An empty row inside the covered range shapes the common brackets, so they never depend on the
+  counts. A row that's only partly inside shapes them with its whole bracket.
+- A row that's wholly outside the covered range still gives the common brackets its own ends, so a
+  source that's harmonized by itself is left as it is.
 - Where only some sources cover a range, the common brackets keep their boundaries there, although
   `shared_boundaries` doesn't list those.
 - Not every overlapping pair is listed. A bracket that overlaps several earlier ones is listed once,

@@ -67,7 +67,8 @@ them on 2.6 million rows, 3 million records and 100,000 sources takes a few seco
 `harmonize` gives every source a row for every common bracket, at 24 bytes each. If the sources
 cover one range, that's no more rows than they had. If they don't, it can be far more: 8,000 sources
 that each have a bracket of their own take 1.5 GB. In that case, pass all of their brackets to
-`Scheme.finest_for`, and call `source.recode` on one at a time.
+`Scheme.finest_for`, and call `source.recode` on one at a time. Take the brackets from before any
+recoding, since a bracket alone doesn't say whether it was covered.
 
 ## What a source covers
 A source covers the range of the rows that it was first made from, empty ones included. Recoding and
@@ -76,6 +77,9 @@ row for 65 and over, but `compare` still calls that "not covered".
 
 - No record lies outside the covered range, so bounds, shares and medians treat each row as cut to
   it. If that survey has a row "15 to 24", its count for "15 to 17" is exactly 0.
+- A row that's wholly outside the covered range never keeps a boundary out of the common brackets. So
+  you can harmonize all of an earlier call's results with a new source, and lose no more detail than
+  in a single call. An empty row inside that range shapes them as any other row does.
 - Sources that cover different ranges aren't equal, even if their rows are. `Source.new(source.rows)`
   makes a new source, which covers all of those rows.
 - Records can't say what was asked, so `Source.tally` gives a source that covers its whole scheme.

@@ -12,19 +12,55 @@ pub fn harmonize(sources: [Source]) -> Harmonized fails BadScheme {
   claim terminates
   claim fails == sources.is_empty()
   claim if fails BadScheme { faults } { faults == [:no_brackets] }
-  claim if succeeds { result.scheme.is_finest_for(brackets_of(sources)) }
+  claim if succeeds { result.scheme.is_common_to(sources) }
   claim if succeeds { result.sources.size == sources.size }
   claim if succeeds {
     every i, source in sources { result.sources[i].is_recoding(source, result.scheme) }
   }
 
-  scheme = Scheme.finest_for(sources.flat_map(source => source.rows.map(row => row.bracket)))
+  top = sources.map(source => source.top()).max() else fail BadScheme { faults: [:no_brackets] }
+  var marks = sources.flat_map(source => source.marks(top))
+  marks.sort_by(mark => mark.first)
+  scheme = cut_at_starts(marks, top)
+
   var recoded = List<Source>()
   for source in sources {
     recoded.push(source.recode(scheme) catch _ { never })
   }
 
   Harmonized { scheme, sources: recoded }
+}
+
+// The highest number in the source's rows.
+fn Source.top(self) -> Int { @rows[@rows.size - 1].bracket.last }
+
+// Returns a bracket that starts at each of the source's boundaries up to `top`, and holds the
+// numbers that have to stay together from there. In a row that's wholly outside the covered range,
+// none do.
+fn Source.marks(self, top: Int) -> List<Bracket> {
+  var marks = @rows.map(row => {
+    if @covered.overlaps(row.bracket) { row.bracket } else { Bracket.exactly(row.bracket.first) }
+  })
+
+  if @top() < top { marks.push(Bracket.exactly(@top() + 1)) }
+  marks
+}
+
+// Returns the scheme that reaches up to `top`, and is cut wherever one of the marks starts and none
+// carries on.
+fn cut_at_starts(sorted: [Bracket], top: Int) -> Scheme {
+  var brackets = List<Bracket>(), first = sorted[0].first, reach = sorted[0].last
+  for mark in sorted {
+    if mark.first > reach {
+      brackets.push(Bracket { first, last: mark.first - 1 })
+      first = mark.first
+    }
+
+    reach = max(reach, mark.last)
+  }
+
+  brackets.push(Bracket { first, last: top })
+  Scheme { brackets }
 }
 
 // Returns the finest scheme that can hold each of the brackets, which may come from any number of
@@ -121,4 +157,29 @@ spec fn starts_at_an_end(common: Bracket, brackets: [Bracket]) -> Bool {
 
 pub spec fn brackets_of(sources: [Source]) -> [Bracket] {
   sources.flat_map(source => source.rows.map(row => row.bracket))
+}
+
+// The brackets of the rows that aren't wholly outside their source's covered range.
+pub spec fn asked_brackets_of(sources: [Source]) -> [Bracket] {
+  sources.flat_map(
+    source => source.rows
+      .map(row => row.bracket)
+      .filter(bracket => source.covered.overlaps(bracket))
+  )
+}
+
+// The scheme reaches just as far as the sources' rows, and holds each one that was asked about.
+// It's cut just where some row starts or stops, and none that was asked about carries on.
+pub spec fn Scheme.is_common_to(self, sources: [Source]) -> Bool {
+  all = brackets_of(sources)
+  asked = asked_brackets_of(sources)
+  (every bracket in all { @span().contains(bracket) })
+    and (any bracket in all { bracket.first == @span().first })
+    and (any bracket in all { bracket.last == @span().last })
+    and (every bracket in asked { @can_hold(bracket) })
+    and every boundary: Int {
+      @has_boundary(boundary)
+        == ((any bracket in all { bracket.ends_at(boundary) })
+          and every bracket in asked { not bracket.straddles(boundary) })
+    }
 }
