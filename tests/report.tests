@@ -1,5 +1,5 @@
 import brackets { Bracket, NamedSource, Scheme, Source, compare }
-import ./helpers { Layout, Ruler, Table, between, census, north, row, south, survey }
+import ./helpers { Layout, Ruler, Table, between, census, north, open_row, row, south, survey }
 
 fn report(sources: [(Str, Source)], scheme: Scheme) -> Text {
   "{compare(sources.map(((name, source)) => NamedSource { name, source }), scheme)}"
@@ -55,6 +55,17 @@ test "a column's mark names its partial units" {
     "0         exactly 1 (25.0%), only part of 0  exactly 1 (50.0%), only part of 0",
     "1 to 4    exactly 3 (75.0%)                  exactly 1 (50.0%), 1 to 2 only, only part of 2",
     "Coverage  only part of 0                     0 to 2 only, only part of 0 and 2",
+  ]
+}
+
+test "the total shows how many records the table leaves out" {
+  incomes = Source.new([row(0, 9999, 1), row(10_000, 19_999, 2), open_row(20_000, 997)])
+  sources: List<(Str, Source)> = [("All", incomes), ("High", Source.new([open_row(50_000, 8)]))]
+  expect report(sources, Scheme.new([between(0, 9999), between(10_000, 19_999)])).lines()[3..] == [
+    "Coverage        covered            not covered",
+    "Base            exactly 3          not covered",
+    "Total           1000               8",
+    "Median          in 10000 to 19999  none",
   ]
 }
 
