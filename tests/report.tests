@@ -1,5 +1,8 @@
 import brackets { Bracket, NamedSource, Scheme, Source, compare }
-import ./helpers { Layout, Ruler, Table, between, census, north, open_row, row, south, survey }
+import ./helpers {
+  Layout, Ruler, Table, between, census, counts_of, north, open_row, row, south, survey,
+}
+import ./history { History }
 
 fn report(sources: [(Str, Source)], scheme: Scheme) -> Text {
   "{compare(sources.map(((name, source)) => NamedSource { name, source }), scheme)}"
@@ -110,4 +113,17 @@ test "each printed cell has its own figures and mark" (a: Table, b: Table, layou
       expect entries[i + 1] == marked(figures, bracket, named.source)
     }
   }
+}
+
+test "each column prints how many records its source has, whatever the table" (
+  a: History,
+  b: History,
+  layout: Layout,
+) {
+  ruler = each(Ruler.all)
+  sources = [a, b].flat_map(history => history.stages(ruler).map(stage => stage.source))
+  lines = report(sources.map(source => ("Name", source)), ruler.scheme(layout)).lines()
+  base_at = try lines.find_where(line => line.starts_with("Base"))
+  expect lines[base_at + 1].words().list().join(" ")
+    == "Total " + sources.map(source => "{counts_of(source).sum()}").join(" ")
 }
