@@ -147,6 +147,7 @@ Bracket      Survey                             Census
 65 and over  not covered                        exactly 25 (26.3% to 33.4%)
 Coverage     18 to 64 only                      covered
 Base         exactly 100                        between 75 and 95
+Total        100                                125
 Median       in 25 to 64                        in 25 to 64
 ```
 
@@ -161,6 +162,7 @@ Median       in 25 to 64                        in 25 to 64
 | `cell.share` | The `least` and `most` that the count divided by the base could be. Each has a `numerator` and a `denominator`, in lowest terms. It's none if the cell isn't covered, or if the base must be empty. |
 | `column.coverage`, `column.partial_units` | The same, for the table's whole range. |
 | `column.base` | The bounds on how many of the source's records lie in the table's range. |
+| `column.total` | How many records the source has in all, so you can see how many the table leaves out. |
 | `column.median` | The `lowest` and `highest` of the table's brackets that could hold the base's median, or none if the base must be empty. For an even base, the median is the lower of the two middle records. |
 
 - Don't divide the count's bounds by the base's. A share takes both from the same possible numbers,

@@ -12,6 +12,7 @@ test "the demo prints the table that's in the README" {
     "65 and over  not covered                        exactly 25 (26.3% to 33.4%)",
     "Coverage     18 to 64 only                      covered",
     "Base         exactly 100                        between 75 and 95",
+    "Total        100                                125",
     "Median       in 25 to 64                        in 25 to 64",
   ]
 }

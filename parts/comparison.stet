@@ -20,6 +20,8 @@ pub data Column {
   cells: List<Cell>,
   // How many of the source's records have a number in the table's range.
   base: Bounds,
+  // How many records the source has, in that range or out of it.
+  total: Int,
   // This is none if the base must be empty.
   median: MedianBounds?,
 }
@@ -57,6 +59,7 @@ fn column_for(named: NamedSource, scheme: Scheme) -> Column {
     partial_units: named.source.partial_units_in(base.range),
     cells: scheme.brackets.map(bracket => cell_for(base, bracket)),
     base: base.bounds,
+    total: named.source.total,
     median: base.median(scheme),
   }
 }

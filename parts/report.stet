@@ -13,6 +13,7 @@ Comparison is Shown {
       @line("Coverage", column => column.coverage.mark(@scheme.span(), column.partial_units))
     )
     lines.push(@line("Base", column => column.base_text()))
+    lines.push(@line("Total", column => "{column.total}"))
     lines.push(@line("Median", column => column.median.map(median => "{median}") else "none"))
 
     // Like any other value, it prints without a final newline.

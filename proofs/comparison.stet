@@ -8,6 +8,7 @@ pub spec fn Column.is_true_of(self, source: Source, scheme: Scheme) -> Bool {
   @coverage.is_true_of(source, range)
     and are_partial_units_of(@partial_units, source, range)
     and @base.is_tight_for(source.cut_rows(), range)
+    and @total == source.total
     and (@median is none) == (@base.most == 0)
     and (if @median is some(median) {
       median.is_tight_for(source.cut_rows(), scheme)

@@ -17,6 +17,7 @@ test "a comparison prints as an aligned table" {
     "65 and over  exactly 50 (16.7%)                    between 0 and 100 (0.0% to 38.5%)",
     "Coverage     covered                               covered",
     "Base         exactly 300                           exactly 260",
+    "Total        300                                   260",
     "Median       in 30 to 64                           in 30 to 64",
   ]
 }
@@ -30,6 +31,7 @@ test "what a source covers in part or not at all is marked" {
     "65 and over  not covered",
     "Coverage     18 to 64 only",
     "Base         exactly 100",
+    "Total        100",
     "Median       in 25 to 64",
   ]
 }
@@ -43,6 +45,7 @@ test "a column that wasn't asked differs from an empty one, and from an unsure o
     "80 to 89  not covered  exactly 0, 80 to 84 only  between 0 and 25 (0.0% to 100.0%)",
     "Coverage  not covered  70 to 84 only             covered",
     "Base      not covered  exactly 0                 between 0 and 25",
+    "Total     100          0                         125",
     "Median    none         none                      lowest 70 to 79, highest 80 to 89",
   ]
 }
@@ -73,7 +76,8 @@ test "the total shows how many records the table leaves out" {
 }
 
 test "with no sources, only the labels print" {
-  expect report([], survey().scheme()) == "Bracket\n18 to 24\n25 to 64\nCoverage\nBase\nMedian"
+  expect report([], survey().scheme())
+    == "Bracket\n18 to 24\n25 to 64\nCoverage\nBase\nTotal\nMedian"
 }
 
 test "a name can't break the table's lines or its alignment" {
@@ -103,7 +107,7 @@ test "each printed cell has its own figures and mark" (a: Table, b: Table, layou
   text = "{comparison}"
   lines = text.lines().map(line => line.split_text("  ").map(entry => entry.trim()))
 
-  expect lines.size == scheme.brackets.size + 4
+  expect lines.size == scheme.brackets.size + 5
   for at, bracket in scheme.brackets {
     entries = lines[at + 1].filter(entry => not entry.is_empty())
     expect entries.size == 3 and entries[0] == "{bracket}"
