@@ -21,9 +21,18 @@ pub fn Source.bounds(self, bracket: Bracket) -> Bounds {
   claim result.most == count_overlapping(@cut_rows(), bracket)
   claim 0 <= result.least <= result.most <= @total
 
+  asked = @covered.intersection(bracket) else return Bounds { least: 0, most: 0 }
+
+  // A row may reach past the covered range, but its records don't. Opening the bracket there has
+  // the effect of cutting each row, at half the cost.
+  opened = Bracket {
+    first: if asked.first == @covered.first { Int.min_value() } else { asked.first },
+    last: if asked.last == @covered.last { Int.max_value() } else { asked.last },
+  }
+
   // Only the overlapping rows are visited, so bounding each bracket of a large scheme stays cheap.
-  start = @rows.partition_point(row => row.bracket.last < bracket.first)
-  end = @rows.partition_point(row => row.bracket.first <= bracket.last)
+  start = @rows.partition_point(row => row.bracket.last < asked.first)
+  end = @rows.partition_point(row => row.bracket.first <= asked.last)
 
   var least = 0, most = 0
   for at in start..end {
@@ -31,9 +40,9 @@ pub fn Source.bounds(self, bracket: Bracket) -> Bounds {
     invariant most == count_overlapping(@cut_rows()[..at], bracket)
     invariant 0 <= least <= most <= @rows[..at].sum(row => row.count)
 
-    row = @rows[at].cut_to(@covered)
-    if bracket.overlaps(row.bracket) { most += row.count }
-    if bracket.contains(row.bracket) { least += row.count }
+    row = @rows[at]
+    most += row.count
+    if opened.contains(row.bracket) { least += row.count }
   }
 
   Bounds { least, most }
