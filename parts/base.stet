@@ -14,9 +14,11 @@ type Base {
   claim @straddlers == @source.cut_rows().filter(row => row.bracket.is_partly_in(@range))
 
 fn Base.new(source: Source, range: Bracket) -> Base {
-  straddlers = source.rows
-    .map(row => row.cut_to(source.covered))
-    .filter(row => row.bracket.is_partly_in(range))
+  rows = source.rows.map(row => row.cut_to(source.covered))
+
+  // Only a user's release under `must not panic` needs this step.
+  prove rows == source.cut_rows()
+  straddlers = rows.filter(row => row.bracket.is_partly_in(range))
   Base { source, range, bounds: source.bounds(range), straddlers }
 }
 

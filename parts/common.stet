@@ -18,26 +18,73 @@ pub fn harmonize(sources: [Source]) -> Harmonized fails BadScheme {
     every i, source in sources { result.sources[i].is_recoding(source, result.scheme) }
   }
 
-  top = sources.map(source => source.top()).max() else fail BadScheme { faults: [:no_brackets] }
-  var marks = sources.flat_map(source => source.marks(top))
-  marks.sort_by(mark => mark.first)
-  scheme = cut_at_starts(marks, top)
+  if sources.is_empty() { fail BadScheme { faults: [:no_brackets] } }
 
+  scheme = common_scheme(sources)
   var recoded = List<Source>()
   for source in sources {
+    proof common_scheme_fits(scheme, sources, source)
     recoded.push(source.recode(scheme) catch _ { never })
   }
 
   Harmonized { scheme, sources: recoded }
 }
 
+fn common_scheme(sources: [Source]) -> Scheme {
+  proved require sources.size > 0
+  claim result.is_common_to(sources)
+
+  top = top_of(sources)
+  marks = marks_of(sources, top)
+  spec unsorted = marks
+  sorted = marks.sorted_by(mark => mark.first)
+  proof marks_can_be_sorted(unsorted, sorted, brackets_of(sources), asked_brackets_of(sources), top)
+  scheme = cut_at_starts(sorted, top)
+  proof marks_give_the_common_scheme(scheme, sorted, sources, top)
+  scheme
+}
+
+fn top_of(sources: [Source]) -> Int {
+  proved require sources.size > 0
+  claim every source in sources { source.is_at_most(result) }
+  claim any bracket in brackets_of(sources) { bracket.last == result }
+
+  highest = sources.max_by(source => source.top()) else never
+  prove brackets_of(sources).has(highest.rows[highest.rows.size - 1].bracket)
+  highest.top()
+}
+
+fn marks_of(sources: [Source], top: Int) -> List<Bracket> {
+  proved require every source in sources { source.is_at_most(top) }
+  claim are_marks_of(result, brackets_of(sources), asked_brackets_of(sources), top)
+
+  var marks = List<Bracket>()
+  for at, source in sources {
+    invariant are_marks_of(marks, brackets_of(sources[..at]), asked_brackets_of(sources[..at]), top)
+
+    own = source.marks(top)
+    proof marks_can_be_joined(marks, own, sources[..at], source, top)
+    prove sources[..at + 1] == sources[..at] + [source]
+    marks.extend(own)
+  }
+
+  marks
+}
+
 // The highest number in the source's rows.
-fn Source.top(self) -> Int { @rows[@rows.size - 1].bracket.last }
+fn Source.top(self) -> Int {
+  claim @is_at_most(result)
+
+  @rows[@rows.size - 1].bracket.last
+}
 
 // Returns a bracket that starts at each of the source's boundaries up to `top`, and holds the
 // numbers that have to stay together from there. In a row that's wholly outside the covered range,
 // none do.
 fn Source.marks(self, top: Int) -> List<Bracket> {
+  proved require @is_at_most(top)
+  claim are_marks_of(result, @rows.map(row => row.bracket), @asked_brackets(), top)
+
   var marks = @rows.map(row => {
     if @covered.overlaps(row.bracket) { row.bracket } else { Bracket.exactly(row.bracket.first) }
   })
@@ -49,17 +96,38 @@ fn Source.marks(self, top: Int) -> List<Bracket> {
 // Returns the scheme that reaches up to `top`, and is cut wherever one of the marks starts and none
 // carries on.
 fn cut_at_starts(sorted: [Bracket], top: Int) -> Scheme {
-  var brackets = List<Bracket>(), first = sorted[0].first, reach = sorted[0].last
-  for mark in sorted {
-    if mark.first > reach {
-      brackets.push(Bracket { first, last: mark.first - 1 })
-      first = mark.first
+  proved require sorted.size > 0 and is_ascending(sorted)
+  proved require every mark in sorted { mark.last <= top }
+  claim result.span().last == top and is_cut_at_starts(result.brackets, sorted)
+
+  var brackets: List<Bracket> = [Bracket { first: sorted[0].first, last: top }]
+  var reach = sorted[0].last
+  for at in 1..sorted.size {
+    invariant is_unbroken(brackets) and brackets[brackets.size - 1].last == top
+    invariant brackets[brackets.size - 1].first <= sorted[at - 1].first
+    invariant every mark in sorted[..at] { mark.last <= reach }
+    invariant any mark in sorted[..at] { mark.last == reach }
+    invariant every mark in sorted[..at] {
+      any common in brackets { common.contains(mark) }
     }
 
-    reach = max(reach, mark.last)
+    invariant every common in brackets {
+      any mark in sorted { mark.first == common.first }
+    }
+
+    invariant every mark in sorted[..at] {
+      (any common in brackets { common.first == mark.first }) or is_straddled(mark.first, sorted)
+    }
+
+    next = sorted[at]
+    if next.first > reach {
+      brackets[brackets.size - 1].last = next.first - 1
+      brackets.push(Bracket { first: next.first, last: top })
+    }
+
+    reach = max(reach, next.last)
   }
 
-  brackets.push(Bracket { first, last: top })
   Scheme { brackets }
 }
 
@@ -159,13 +227,13 @@ pub spec fn brackets_of(sources: [Source]) -> [Bracket] {
   sources.flat_map(source => source.rows.map(row => row.bracket))
 }
 
-// The brackets of the rows that aren't wholly outside their source's covered range.
+// The brackets of the rows that aren't wholly outside the covered range.
+pub spec fn Source.asked_brackets(self) -> [Bracket] {
+  @rows.map(row => row.bracket).filter(bracket => @covered.overlaps(bracket))
+}
+
 pub spec fn asked_brackets_of(sources: [Source]) -> [Bracket] {
-  sources.flat_map(
-    source => source.rows
-      .map(row => row.bracket)
-      .filter(bracket => source.covered.overlaps(bracket))
-  )
+  sources.flat_map(source => source.asked_brackets())
 }
 
 // The scheme reaches just as far as the sources' rows, and holds each one that was asked about.
@@ -173,13 +241,21 @@ pub spec fn asked_brackets_of(sources: [Source]) -> [Bracket] {
 pub spec fn Scheme.is_common_to(self, sources: [Source]) -> Bool {
   all = brackets_of(sources)
   asked = asked_brackets_of(sources)
-  (every bracket in all { @span().contains(bracket) })
-    and (any bracket in all { bracket.first == @span().first })
-    and (any bracket in all { bracket.last == @span().last })
-    and (every bracket in asked { @can_hold(bracket) })
-    and every boundary: Int {
-      @has_boundary(boundary)
-        == ((any bracket in all { bracket.ends_at(boundary) })
-          and every bracket in asked { not bracket.straddles(boundary) })
-    }
+  @spans(all) and (every bracket in asked { @can_hold(bracket) }) and every boundary: Int {
+    @has_boundary(boundary) == (is_an_end(boundary, all) and not is_straddled(boundary, asked))
+  }
+}
+
+spec fn Scheme.spans(self, brackets: [Bracket]) -> Bool {
+  (every bracket in brackets { @span().contains(bracket) })
+    and (any bracket in brackets { bracket.first == @span().first })
+    and any bracket in brackets { bracket.last == @span().last }
+}
+
+spec fn is_an_end(boundary: Int, brackets: [Bracket]) -> Bool {
+  any bracket in brackets { bracket.ends_at(boundary) }
+}
+
+spec fn is_straddled(boundary: Int, brackets: [Bracket]) -> Bool {
+  any bracket in brackets { bracket.first < boundary <= bracket.last }
 }

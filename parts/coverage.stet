@@ -30,6 +30,7 @@ fn Source.coverage(self, bracket: Bracket) -> Coverage {
   claim result.is_true_of(self, bracket)
 
   covered = @covered.intersection(bracket) else return :not_covered
+  prove covered == bracket or not (@covers(bracket.first) and @covers(bracket.last))
   is_whole = covered == bracket and @partial_units_in(bracket).is_empty()
   if is_whole { :covered } else { :partly_covered(covered) }
 }

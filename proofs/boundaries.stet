@@ -11,34 +11,42 @@ pub proof fn shared_boundaries_match_the_common_brackets(sources: [Source]) {
 
   claim every boundary in shared { common.has_boundary(boundary) }
 
-  // The common brackets only have another boundary where some source doesn't reach.
-  claim every boundary: Int {
-    if common.has_boundary(boundary) and every scheme in schemes { scheme.reaches(boundary) } {
-      shared.has(boundary)
+  // If no row is wholly outside its source's covered range, the common brackets only have another
+  // boundary where some source doesn't reach.
+  claim if are_all_asked(sources) {
+    every boundary: Int {
+      if common.has_boundary(boundary) and every scheme in schemes { scheme.reaches(boundary) } {
+        shared.has(boundary)
+      }
     }
   }
 
   // So if the sources all cover the same range, there's no other.
-  claim if every scheme in schemes { scheme.span() == schemes[0].span() } {
+  claim if are_all_asked(sources)
+      and every scheme in schemes { scheme.span() == schemes[0].span() } {
     common.boundaries() == shared
   }
 
-  finest_scheme_has_just_the_clean_cuts(common, brackets_of(sources))
+  asked_brackets_are_given(sources)
   prove every boundary: Int {
     if shared.has(boundary) { common.has_boundary(boundary) }
   } by {
     shared_boundary_is_clean(sources, schemes, boundary)
   }
 
-  prove every boundary: Int {
-    if common.has_boundary(boundary) and every scheme in schemes { scheme.reaches(boundary) } {
-      shared.has(boundary)
+  if are_all_asked(sources) {
+    common_scheme_is_finest(common, sources)
+    finest_scheme_has_just_the_clean_cuts(common, brackets_of(sources))
+    prove every boundary: Int {
+      if common.has_boundary(boundary) and every scheme in schemes { scheme.reaches(boundary) } {
+        shared.has(boundary)
+      }
+    } by {
+      clean_cut_is_shared(sources, schemes, boundary)
     }
-  } by {
-    clean_cut_is_shared(sources, schemes, boundary)
   }
 
-  if every scheme in schemes { scheme.span() == schemes[0].span() } {
+  if are_all_asked(sources) and every scheme in schemes { scheme.span() == schemes[0].span() } {
     prove every boundary: Int {
       if common.has_boundary(boundary) { shared.has(boundary) }
     } by {

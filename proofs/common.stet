@@ -1,4 +1,5 @@
-// Says where the common brackets are cut, and that nothing but the sources' brackets decides it.
+// Says where the common brackets are cut, and that only the sources' brackets and coverage decide
+// it.
 
 part of brackets
 
@@ -27,12 +28,87 @@ pub proof fn finest_scheme_is_unique(a: Scheme, for_a: [Bracket], b: Scheme, for
   boundaries_settle_a_scheme(a, b)
 }
 
+// None of the rows is wholly outside its source's covered range, as with sources made from rows.
+pub spec fn are_all_asked(sources: [Source]) -> Bool {
+  every source in sources {
+    every row in source.rows { source.covered.overlaps(row.bracket) }
+  }
+}
+
+// For such sources, `harmonize` and `Scheme.finest_for` agree.
+pub proof fn common_scheme_is_finest(scheme: Scheme, sources: [Source]) {
+  require scheme.is_common_to(sources) and are_all_asked(sources)
+  claim scheme.is_finest_for(brackets_of(sources))
+
+  asked_brackets_are_given(sources)
+  spec all = brackets_of(sources)
+  prove every boundary: Int {
+    is_straddled(boundary, asked_brackets_of(sources)) == is_straddled(boundary, all)
+  }
+
+  prove every boundary: Int { scheme.has_boundary(boundary) == is_clean_cut(boundary, all) }
+  clean_cuts_make_a_scheme_finest(scheme, all)
+}
+
+proof fn asked_brackets_are_given(sources: [Source]) {
+  claim every bracket in asked_brackets_of(sources) { brackets_of(sources).has(bracket) }
+  claim if are_all_asked(sources) {
+    every bracket in brackets_of(sources) { asked_brackets_of(sources).has(bracket) }
+  }
+}
+
+proof fn clean_cuts_make_a_scheme_finest(scheme: Scheme, brackets: [Bracket]) {
+  require scheme.spans(brackets) and every bracket in brackets { scheme.can_hold(bracket) }
+  require every boundary: Int {
+    scheme.has_boundary(boundary) == is_clean_cut(boundary, brackets)
+  }
+
+  claim scheme.is_finest_for(brackets)
+
+  prove every common in scheme.brackets { starts_at_an_end(common, brackets) } by {
+    prove common.first == scheme.span().first or scheme.has_boundary(common.first)
+  }
+
+  prove every common in scheme.brackets {
+    is_indivisible(common, brackets) or is_unused(common, brackets)
+  } by {
+    prove every cut: Int {
+      if common.straddles(cut) { not scheme.has_boundary(cut) }
+    }
+
+    prove every bracket in brackets { common.contains(bracket) or not common.overlaps(bracket) }
+    prove every cut: Int {
+      if common.straddles(cut) and not is_straddled(cut, brackets) { is_unused(common, brackets) }
+    } by {
+      prove every bracket in brackets { not common.contains(bracket) } by {
+        if common.contains(bracket) { nothing_is_met(common, cut, bracket.first, brackets) }
+      }
+    }
+  }
+}
+
+// Going out from a cut that nothing straddles, the first bracket to be met would make a clean cut.
+proof fn nothing_is_met(common: Bracket, cut: Int, number: Int, brackets: [Bracket]) {
+  require common.straddles(cut) and not is_straddled(cut, brackets) and is_in(number, common)
+  require every boundary: Int {
+    if common.straddles(boundary) { not is_clean_cut(boundary, brackets) }
+  }
+
+  decreases max(number - cut, cut - number)
+  claim every bracket in brackets { not is_in(number, bracket) }
+
+  if number > cut { nothing_is_met(common, cut, number - 1, brackets) }
+  if number < cut { nothing_is_met(common, cut, number + 1, brackets) }
+  prove not is_clean_cut(if number < cut { number + 1 } else { number }, brackets)
+}
+
 // The common brackets don't depend on the counts, or on which source has which bracket.
 pub proof fn only_the_brackets_matter(a: [Source], b: [Source]) {
   require a.size > 0 and b.size > 0 and has_same_brackets(brackets_of(a), brackets_of(b))
+  require has_same_brackets(asked_brackets_of(a), asked_brackets_of(b))
   claim harmonize(a).scheme == harmonize(b).scheme
 
-  finest_scheme_is_unique(harmonize(a).scheme, brackets_of(a), harmonize(b).scheme, brackets_of(b))
+  boundaries_settle_a_scheme(harmonize(a).scheme, harmonize(b).scheme)
 }
 
 // In any order, the sources get the same common brackets, and each gets the same counts.
@@ -81,4 +157,113 @@ proof fn same_first_brackets(a: Scheme, b: Scheme, count: Int) {
       b.has_boundary(in_b.last + 1) and not a.has_boundary(in_b.last + 1)
     }
   }
+}
+
+// The marks start just where the brackets have boundaries up to `top`, and those that hold more
+// than one number are the brackets that were asked about.
+spec fn are_marks_of(marks: [Bracket], all: [Bracket], asked: [Bracket], top: Int) -> Bool {
+  (every bracket in asked { marks.has(bracket) })
+    and (every mark in marks {
+      mark.last <= top and (asked.has(mark) or mark.first == mark.last)
+    })
+    and (every mark in marks { starts_at_an_end(mark, all) })
+    and (every bracket in all {
+      any mark in marks { mark.first == bracket.first }
+    })
+    and every bracket in all {
+      bracket.last == top or any mark in marks { mark.first == bracket.last + 1 }
+    }
+}
+
+spec fn is_cut_at_starts(brackets: [Bracket], marks: [Bracket]) -> Bool {
+  (every mark in marks {
+    any common in brackets { common.contains(mark) }
+  })
+    and (every common in brackets {
+      any mark in marks { mark.first == common.first }
+    })
+    and every mark in marks {
+      (any common in brackets { common.first == mark.first }) or is_straddled(mark.first, marks)
+    }
+}
+
+proof fn marks_give_the_common_scheme(
+  scheme: Scheme,
+  marks: [Bracket],
+  sources: [Source],
+  top: Int,
+) {
+  require are_marks_of(marks, brackets_of(sources), asked_brackets_of(sources), top)
+  require any bracket in brackets_of(sources) { bracket.last == top }
+  require scheme.span().last == top and is_cut_at_starts(scheme.brackets, marks)
+  claim scheme.is_common_to(sources)
+}
+
+proof fn marks_can_be_joined(
+  marks: [Bracket],
+  own: [Bracket],
+  earlier: [Source],
+  source: Source,
+  top: Int,
+) {
+  require are_marks_of(marks, brackets_of(earlier), asked_brackets_of(earlier), top)
+  require are_marks_of(own, source.rows.map(row => row.bracket), source.asked_brackets(), top)
+  claim are_marks_of(
+    marks + own,
+    brackets_of(earlier + [source]),
+    asked_brackets_of(earlier + [source]),
+    top,
+  )
+
+  prove brackets_of(earlier + [source])
+    == brackets_of(earlier) + source.rows.map(row => row.bracket)
+  prove asked_brackets_of(earlier + [source])
+    == asked_brackets_of(earlier) + source.asked_brackets()
+
+  marks_add_up(
+    marks,
+    brackets_of(earlier),
+    asked_brackets_of(earlier),
+    own,
+    source.rows.map(row => row.bracket),
+    source.asked_brackets(),
+    top,
+  )
+}
+
+proof fn marks_add_up(
+  a: [Bracket],
+  all_a: [Bracket],
+  asked_a: [Bracket],
+  b: [Bracket],
+  all_b: [Bracket],
+  asked_b: [Bracket],
+  top: Int,
+) {
+  require are_marks_of(a, all_a, asked_a, top) and are_marks_of(b, all_b, asked_b, top)
+  claim are_marks_of(a + b, all_a + all_b, asked_a + asked_b, top)
+}
+
+proof fn marks_can_be_sorted(
+  marks: [Bracket],
+  sorted: [Bracket],
+  all: [Bracket],
+  asked: [Bracket],
+  top: Int,
+) {
+  require are_marks_of(marks, all, asked, top) and is_permutation(sorted, marks)
+  claim are_marks_of(sorted, all, asked, top)
+}
+
+// A row that has records was asked about, so the common brackets hold it.
+proof fn common_scheme_fits(scheme: Scheme, sources: [Source], source: Source) {
+  require scheme.is_common_to(sources) and sources.has(source)
+  claim every row in source.rows { row.count == 0 or scheme.can_hold(row.bracket) }
+
+  prove every row in source.rows { row.count == 0 or source.asked_brackets().has(row.bracket) }
+  prove every bracket in source.asked_brackets() { asked_brackets_of(sources).has(bracket) }
+}
+
+spec fn Source.is_at_most(self, top: Int) -> Bool {
+  every row in @rows { row.bracket.last <= top }
 }

@@ -25,7 +25,7 @@ pub proof fn harmonized_counts_are_true(sources: [Source]) {
 
   if harmonize(sources) returns common {
     prove every i, source in sources { common.sources[i].has_true_counts_of(source) } by {
-      prove every row in source.rows { brackets_of(sources).has(row.bracket) }
+      common_scheme_fits(common.scheme, sources, source)
       recoding_has_true_counts(common.sources[i], source, common.scheme)
     }
   }
