@@ -33,6 +33,13 @@ pub fn Source.to_larger_unit(self, divisor: Int) -> Source fails BadConversion {
     }
   }
 
+  claim if succeeds { result.covered.is_conversion(@covered, divisor) }
+  claim if succeeds {
+    every unit: Int {
+      result.partial_units.has(unit) == @ends_partway_through(unit, divisor)
+    }
+  }
+
   claim if succeeds and divisor == 1 { result == self }
   claim if fails problem { problem.is_true_of(@rows, divisor) }
 
@@ -68,6 +75,7 @@ pub fn Source.to_larger_unit(self, divisor: Int) -> Source fails BadConversion {
 // the end was partial already.
 fn Source.partial_units_after(self, divisor: Int) -> List<Int> {
   proved require divisor >= 1
+  claim every unit: Int { result.has(unit) == @ends_partway_through(unit, divisor) }
 
   var units = List<Int>()
   if @covered.low() is some(low) and (low % divisor != 0 or @partial_units.has(low)) {
@@ -102,6 +110,17 @@ pub spec fn Bracket.is_conversion(self, original: Bracket, divisor: Int) -> Bool
     and (@high() is none) == (original.high() is none)
     and (@low() is none or has_units(original.first, @first, divisor))
     and (@high() is none or has_units(original.last, @last, divisor))
+}
+
+// A closed end of the covered range is in this new unit, and is either partial or short of its
+// edge.
+pub spec fn Source.ends_partway_through(self, unit: Int, divisor: Int) -> Bool {
+  (@covered.low() is some(low)
+      and has_units(low, unit, divisor)
+      and (low > unit * divisor or @partial_units.has(low)))
+    or (@covered.high() is some(high)
+      and has_units(high, unit, divisor)
+      and (high + 1 < (unit + 1) * divisor or @partial_units.has(high)))
 }
 
 // The refusal gives this divisor, and the reason that it gives is so.

@@ -36,6 +36,14 @@ spec fn is_possible(count: Int, rows: [Row], bracket: Bracket) -> Bool {
   any truth: Truth { truth.explains(rows) and truth.count_in(bracket) == count }
 }
 
+// Going by a source's cut rows allows just the numbers that are in a record's row and were covered.
+pub proof fn cut_rows_keep_records_in_range(source: Source, truth: Truth) {
+  claim truth.explains(source.cut_rows())
+    == (truth.explains(source.rows) and every numbers in truth.numbers {
+      every number in numbers { is_in(number, source.covered) }
+    })
+}
+
 pub proof fn bounds_are_tight(source: Source, bracket: Bracket) {
   claim source.bounds(bracket).is_tight_for(source.cut_rows(), bracket)
 

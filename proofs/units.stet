@@ -26,6 +26,51 @@ pub proof fn converted_rows_gain_no_units(source: Source, divisor: Int, number: 
   }
 }
 
+// A new unit is covered if some of it was, and it's only whole if all of it was. So a partial unit
+// is always marked, however many conversions there are.
+pub proof fn conversion_hides_no_missing_number(source: Source, divisor: Int, number: Int) {
+  require Int.min_value() <= number <= Int.max_value()
+  claim if source.to_larger_unit(divisor) returns converted {
+    unit = number.floor_div(divisor)
+    (not source.covers(number) or converted.covers(unit))
+      and (not converted.covers_all_of(unit) or source.covers_all_of(number))
+  }
+}
+
+// If a number's unit is covered, then it has a number that was. If it's partial, then it also has
+// one that wasn't wholly covered.
+pub proof fn conversion_marks_only_for_cause(source: Source, divisor: Int, number: Int) {
+  require Int.min_value() <= number <= Int.max_value()
+  claim if source.to_larger_unit(divisor) returns converted {
+    unit = number.floor_div(divisor)
+    if converted.covers(unit) {
+      (any other: Int { has_units(other, unit, divisor) and source.covers(other) })
+        and (converted.covers_all_of(unit) or any other: Int {
+          has_units(other, unit, divisor) and not source.covers_all_of(other)
+        })
+    }
+  }
+
+  if source.to_larger_unit(divisor) returns converted {
+    spec unit = number.floor_div(divisor)
+    spec first = source.covered.first
+    spec last = source.covered.last
+    spec nearest = min(max(number, first), last)
+    if converted.covers(unit) {
+      prove has_units(nearest, unit, divisor) and source.covers(nearest)
+      prove converted.covers_all_of(unit)
+        or (source.covered.low() is not none
+          and has_units(first - 1, unit, divisor)
+          and not source.covers_all_of(first - 1))
+        or (source.covered.high() is not none
+          and has_units(last + 1, unit, divisor)
+          and not source.covers_all_of(last + 1))
+        or (has_units(first, unit, divisor) and not source.covers_all_of(first))
+        or (has_units(last, unit, divisor) and not source.covers_all_of(last))
+    }
+  }
+}
+
 // If the upper bracket starts on a whole unit, it stays above the lower, and no gap opens up.
 proof fn conversion_keeps_order(lower: Bracket, upper: Bracket, divisor: Int) {
   require divisor >= 1 and lower.last < upper.first and upper.first % divisor == 0
