@@ -6,7 +6,7 @@ part parts/scheme, parts/faults, parts/records, parts/source, parts/common, part
 part parts/bounds, parts/coverage, parts/comparison, parts/share, parts/base, parts/median
 part parts/report, parts/units
 part proofs/common, proofs/boundaries, proofs/bounds, proofs/recoding, proofs/shares
-part proofs/median, proofs/comparison, proofs/units
+part proofs/median, proofs/comparison, proofs/units, proofs/steps
 
 import unicode
 
