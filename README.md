@@ -62,7 +62,7 @@ between "18 to 24" and "25 to 34". A **Scheme** is a set of brackets with no gap
 - If your table is labeled "0–10, 10–20", decide which bracket has 10. With `between`, it's an overlap.
 
 No call but `harmonize` and `compare` does much more work than sorting its input. A test that runs
-them on 2.6 million rows, 3 million records and 100,000 sources takes a few seconds and 170 MB.
+them on 2.6 million rows, 3 million records and 100,000 sources takes a few seconds and 210 MB.
 
 `harmonize` gives every source a row for every common bracket, at 24 bytes each. If the sources
 cover one range, that's no more rows than they had. If they don't, it can be far more: 8,000 sources
@@ -174,7 +174,7 @@ Median       in 25 to 64                        in 25 to 64
 
 A column's work grows with its rows plus its cells, times a logarithm for binary searches, and never
 with the counts. A test that compares and prints a million rows in half a million brackets, and then
-100,000 sources, takes under 2 seconds and about 310 MB.
+100,000 sources, takes about 2 seconds and 330 MB.
 
 ## What's proved
 Each rule is about the source that you pass in. A recoded or harmonized source remembers what its

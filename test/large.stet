@@ -57,10 +57,24 @@ fn verify_conversion() {
   verify("to_larger_unit", small.to_larger_unit(divisor) == large)
 }
 
+// The first call leaves each source with a third of a million rows that it doesn't cover, and one
+// wide one that the third source then cuts as often.
+fn verify_steps() {
+  size = 333_333
+  thirds = [0, 2, 1].map(third => Source.new(List.filled_by(size, i => Row {
+    bracket: Bracket.exactly(third * size + i),
+    count: 1,
+  })))
+
+  common = harmonize(harmonize(thirds[..2]).sources + thirds[2..])
+  verify("harmonize", common.scheme.brackets.size == 3 * size and common == harmonize(thirds))
+}
+
 fn main() {
   verify_many_sources()
   verify_many_faults()
   verify_conversion()
+  verify_steps()
 
   threes = even_source(3)
   fives = even_source(5)

@@ -60,7 +60,18 @@ fn verify_many_sources() {
   verify("printing", "{comparison}".count("not covered") == 100_001)
 }
 
+// Nearly all of the rows are outside the covered range, and both of its ends are partial.
+fn verify_many_uncovered_rows() {
+  size = 500_000
+  source = even_source(1, 2, 1).source.recode(even_scheme(0, 4, size)).to_larger_unit(2)
+
+  comparison = compare([NamedSource { name: "Narrow", source }], even_scheme(0, 1, size))
+  verify("coverage", comparison.columns[0].cells.count(cell => cell.count is not none) == 2)
+  verify("printing", "{comparison}".count("only part of") == 3)
+}
+
 fn main() {
   verify_many_rows_and_cells()
   verify_many_sources()
+  verify_many_uncovered_rows()
 }
