@@ -64,7 +64,7 @@ between "18 to 24" and "25 to 34". A **Scheme** is a set of brackets with no gap
 No call but `harmonize` and `compare` does much more work than sorting its input. A test that runs
 them on 2.6 million rows, 3 million records and 100,000 sources takes a few seconds and 210 MB.
 
-`harmonize` gives every source a row for every common bracket, at 24 bytes each. If the sources
+`harmonize` gives every source a row for every common bracket, at 24 bytes each. If the sources' rows
 cover one range, that's no more rows than they had. If they don't, it can be far more: 8,000 sources
 that each have a bracket of their own take 1.5 GB. In that case, pass all of their brackets to
 `Scheme.finest_for`, and call `source.recode` on one at a time. Take the brackets from before any
@@ -190,6 +190,12 @@ original covered, but not its rows, so its bounds may be wider than the original
 - When counts are refused, the row that's named is a given one with a negative count, or the total
   really is too large. A source with faults of both kinds is refused for just one kind.
 
+**Coverage**
+- A source that's made from rows covers just those rows, and a tallied one just its scheme. Recoding
+  and harmonizing change neither the covered range nor its partial units.
+- After a conversion, a unit is covered just when some of it was before. It's partial just when
+  another part of it wasn't, or was partial already (proofs/units.stet).
+
 **Recoding**
 - Recoding keeps each source's total, and each new count is that of the rows or records that lie
   wholly in its bracket. Whatever numbers a source's records really had, each of its recoded or
@@ -211,16 +217,22 @@ original covered, but not its rows, so its bounds may be wider than the original
   with numbers in the same new unit.
 
 **The common brackets**
-- Any one or more sources can be harmonized. The common brackets hold every source's brackets and
-  reach no further. They have a boundary exactly where some source has one and no source's bracket
-  straddles it. So a range between the sources becomes a single bracket.
+- Any one or more sources can be harmonized. The common brackets reach just as far as the sources'
+  rows. Call a row *asked* unless it's wholly outside its source's covered range. They hold every
+  asked row, and have a boundary exactly where some source has one and no asked row straddles it. So
+  a range between the sources' rows becomes a single bracket.
 - They don't depend on the counts. In any order, the sources get the same common brackets, and each
   gets the same counts (proofs/common.stet).
+- For sources made from rows, harmonizing all of one call's results with further sources gives the
+  same brackets as a single call (proofs/steps.stet). That the counts are the same is only tested.
 - The shared boundaries are exactly those that every scheme has, and each is a boundary of the
-  common brackets. Any other boundary of the common brackets is outside some source's range. So if
-  the sources cover the same range, the two lists are the same (proofs/boundaries.stet).
+  common brackets. If every row is asked, any other boundary of the common brackets is outside some
+  source's rows. So if those all reach equally far, the two lists are the same
+  (proofs/boundaries.stet).
 
 **Bounds**
+- Here and in comparisons, a record could have had any number that's both in its row and in its
+  source's covered range.
 - Whatever numbers the records really had, the true count is within the bounds. For each bound, and
   each count between them, there are numbers that the records could have had which give exactly that
   count (proofs/bounds.stet). That's for one bracket at a time, and pooled sources are taken to
@@ -229,30 +241,35 @@ original covered, but not its rows, so its bounds may be wider than the original
 
 **Comparisons** (proofs/comparison.stet)
 - There's a column for each source, in order and with its name, and a cell for each bracket.
-- A cell or a column is called covered, partly covered or not covered as the source's rows reach
-  all, some or none of it, and the covered part is exact. Empty rows count. A cell has a count just
-  when some of it is covered.
+- A cell or a column is called covered, partly covered or not covered as the source covers all, some
+  or none of it, and the covered part is exact. It lists just the partial units that it holds, and
+  with one it's partly covered. A cell has a count just when some of it is covered.
+- A column's total is its source's.
 - Whatever numbers the records really had, the true count, base, share and median are within their
   bounds, and for each end there are numbers that give it. That's for one end at a time. Shares are
   in lowest terms (proofs/shares.stet, proofs/median.stet).
 - A column has a median, and each cell with a count has a share, unless the base must be empty.
-- The common range has just the numbers that every source covers. There's none if there are no such
-  numbers, or no sources.
+- The common range has just the numbers that every source covers, and that are partial in none.
+  There's none if there are no such numbers, or no sources.
 
-No call panics, and a program that says `must not panic` can use any of them. The proofs assume that
-Stet's standard library keeps its claims, and that memory doesn't run out. None of them rests on a
-call checking its own answer at run time.
+No call panics. The proofs assume that Stet's standard library keeps its claims, and that memory
+doesn't run out. None of them rests on a call checking its own answer at run time.
 
 ## What's only tested
 - That a bracket which overlaps several earlier ones is listed once, with the one that reaches
   highest.
 - Which row or boundary a refusal names when several are at fault, and that a bad count is reported
   ahead of a gap.
+- That after a whole chain of calls, a comparison allows all that the original's records could have
+  given. The proofs take one call at a time.
+- That a program which says `must not panic` can make any call, and print what it gives.
+  test/must_not_panic.sh releases two such programs, one of which is the comparison above.
 - That a share's `is_exact` is true just when its ends are equal.
 - How values and refusals print, and speed. That includes the rounding of percentages, and that a
-  printed comparison shows its figures and marks.
+  printed comparison shows its figures, marks and totals.
 
 The tests compare the package with a model that treats each bracket as a set of numbers. They try
 each generated input with small ends, negative ones and ones at the limits of Int, and
 tests/counts.tests adds counts up to the largest Int.
-tests/possibilities.tests checks comparisons against every way that a few records could fall.
+tests/possibilities.tests checks comparisons against every way that a few records could fall, for
+new sources and for those that have been recoded, harmonized and converted.
