@@ -36,9 +36,7 @@ fn common_scheme(sources: [Source]) -> Scheme {
 
   top = top_of(sources)
   marks = marks_of(sources, top)
-  spec unsorted = marks
   sorted = marks.sorted_by(mark => mark.first)
-  proof marks_can_be_sorted(unsorted, sorted, brackets_of(sources), asked_brackets_of(sources), top)
   scheme = cut_at_starts(sorted, top)
   proof marks_give_the_common_scheme(scheme, sorted, sources, top)
   scheme
@@ -50,7 +48,6 @@ fn top_of(sources: [Source]) -> Int {
   claim any bracket in brackets_of(sources) { bracket.last == result }
 
   highest = sources.max_by(source => source.top()) else never
-  prove brackets_of(sources).has(highest.rows[highest.rows.size - 1].bracket)
   highest.top()
 }
 
@@ -62,10 +59,7 @@ fn marks_of(sources: [Source], top: Int) -> List<Bracket> {
   for at, source in sources {
     invariant are_marks_of(marks, brackets_of(sources[..at]), asked_brackets_of(sources[..at]), top)
 
-    own = source.marks(top)
-    proof marks_can_be_joined(marks, own, sources[..at], source, top)
-    prove sources[..at + 1] == sources[..at] + [source]
-    marks.extend(own)
+    marks.extend(source.marks(top))
   }
 
   marks
@@ -107,14 +101,18 @@ fn cut_at_starts(sorted: [Bracket], top: Int) -> Scheme {
     invariant brackets[brackets.size - 1].first <= sorted[at - 1].first
     invariant every mark in sorted[..at] { mark.last <= reach }
     invariant any mark in sorted[..at] { mark.last == reach }
+
+    // No mark is cut in two.
     invariant every mark in sorted[..at] {
       any common in brackets { common.contains(mark) }
     }
 
+    // No cut is made without a reason.
     invariant every common in brackets {
       any mark in sorted { mark.first == common.first }
     }
 
+    // No cut is missed.
     invariant every mark in sorted[..at] {
       (any common in brackets { common.first == mark.first }) or is_straddled(mark.first, sorted)
     }

@@ -36,6 +36,8 @@ fn Base.median_at(self, extreme: Extreme, scheme: Scheme) -> Bracket {
   var low = 0, high = brackets.size - 1
   while low < high {
     decreases high - low
+
+    // Both ends of the search are brackets of the table.
     invariant 0 <= low <= high < brackets.size
 
     // The answer isn't below low. The prover can find these, but they say why the search works.

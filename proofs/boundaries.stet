@@ -36,7 +36,6 @@ pub proof fn shared_boundaries_match_the_common_brackets(sources: [Source]) {
 
   if are_all_asked(sources) {
     common_scheme_is_finest(common, sources)
-    finest_scheme_has_just_the_clean_cuts(common, brackets_of(sources))
     prove every boundary: Int {
       if common.has_boundary(boundary) and every scheme in schemes { scheme.reaches(boundary) } {
         shared.has(boundary)
@@ -90,7 +89,6 @@ proof fn shared_boundary_is_clean(sources: [Source], schemes: [Scheme], boundary
   claim is_clean_cut(boundary, brackets_of(sources))
 
   schemes_have_the_same_brackets(sources, schemes)
-  prove schemes[0].has_boundary(boundary)
 }
 
 proof fn clean_cut_is_shared(sources: [Source], schemes: [Scheme], boundary: Int) {

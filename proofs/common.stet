@@ -41,13 +41,7 @@ pub proof fn common_scheme_is_finest(scheme: Scheme, sources: [Source]) {
   claim scheme.is_finest_for(brackets_of(sources))
 
   asked_brackets_are_given(sources)
-  spec all = brackets_of(sources)
-  prove every boundary: Int {
-    is_straddled(boundary, asked_brackets_of(sources)) == is_straddled(boundary, all)
-  }
-
-  prove every boundary: Int { scheme.has_boundary(boundary) == is_clean_cut(boundary, all) }
-  clean_cuts_make_a_scheme_finest(scheme, all)
+  clean_cuts_make_a_scheme_finest(scheme, brackets_of(sources))
 }
 
 proof fn asked_brackets_are_given(sources: [Source]) {
@@ -72,11 +66,6 @@ proof fn clean_cuts_make_a_scheme_finest(scheme: Scheme, brackets: [Bracket]) {
   prove every common in scheme.brackets {
     is_indivisible(common, brackets) or is_unused(common, brackets)
   } by {
-    prove every cut: Int {
-      if common.straddles(cut) { not scheme.has_boundary(cut) }
-    }
-
-    prove every bracket in brackets { common.contains(bracket) or not common.overlaps(bracket) }
     prove every cut: Int {
       if common.straddles(cut) and not is_straddled(cut, brackets) { is_unused(common, brackets) }
     } by {
@@ -199,68 +188,11 @@ proof fn marks_give_the_common_scheme(
   claim scheme.is_common_to(sources)
 }
 
-proof fn marks_can_be_joined(
-  marks: [Bracket],
-  own: [Bracket],
-  earlier: [Source],
-  source: Source,
-  top: Int,
-) {
-  require are_marks_of(marks, brackets_of(earlier), asked_brackets_of(earlier), top)
-  require are_marks_of(own, source.rows.map(row => row.bracket), source.asked_brackets(), top)
-  claim are_marks_of(
-    marks + own,
-    brackets_of(earlier + [source]),
-    asked_brackets_of(earlier + [source]),
-    top,
-  )
-
-  prove brackets_of(earlier + [source])
-    == brackets_of(earlier) + source.rows.map(row => row.bracket)
-  prove asked_brackets_of(earlier + [source])
-    == asked_brackets_of(earlier) + source.asked_brackets()
-
-  marks_add_up(
-    marks,
-    brackets_of(earlier),
-    asked_brackets_of(earlier),
-    own,
-    source.rows.map(row => row.bracket),
-    source.asked_brackets(),
-    top,
-  )
-}
-
-proof fn marks_add_up(
-  a: [Bracket],
-  all_a: [Bracket],
-  asked_a: [Bracket],
-  b: [Bracket],
-  all_b: [Bracket],
-  asked_b: [Bracket],
-  top: Int,
-) {
-  require are_marks_of(a, all_a, asked_a, top) and are_marks_of(b, all_b, asked_b, top)
-  claim are_marks_of(a + b, all_a + all_b, asked_a + asked_b, top)
-}
-
-proof fn marks_can_be_sorted(
-  marks: [Bracket],
-  sorted: [Bracket],
-  all: [Bracket],
-  asked: [Bracket],
-  top: Int,
-) {
-  require are_marks_of(marks, all, asked, top) and is_permutation(sorted, marks)
-  claim are_marks_of(sorted, all, asked, top)
-}
-
 // A row that has records was asked about, so the common brackets hold it.
 proof fn common_scheme_fits(scheme: Scheme, sources: [Source], source: Source) {
   require scheme.is_common_to(sources) and sources.has(source)
   claim every row in source.rows { row.count == 0 or scheme.can_hold(row.bracket) }
 
-  prove every row in source.rows { row.count == 0 or source.asked_brackets().has(row.bracket) }
   prove every bracket in source.asked_brackets() { asked_brackets_of(sources).has(bracket) }
 }
 

@@ -18,8 +18,6 @@ pub proof fn steps_give_the_same_brackets(
   rows_are_asked(first)
   common_scheme_is_finest(earlier.scheme, first)
   results_can_stand_in(first, earlier.sources, earlier.scheme)
-  brackets_add_up(first, rest)
-  brackets_add_up(earlier.sources, rest)
   later_schemes_agree(
     harmonize(in_steps).scheme,
     harmonize(at_once).scheme,
@@ -109,8 +107,6 @@ proof fn asked_means_used(originals: [Source], results: [Source], scheme: Scheme
     one_result_is_asked_where_used(originals[size], results[size], scheme)
     prove brackets_of(originals)
       == brackets_of(originals[..size]) + originals[size].rows.map(row => row.bracket)
-    prove asked_brackets_of(results)
-      == asked_brackets_of(results[..size]) + results[size].asked_brackets()
   }
 }
 
@@ -159,7 +155,5 @@ proof fn later_schemes_agree(
 
   brackets_add_up(originals, rest)
   brackets_add_up(results, rest)
-  prove a.span() == b.span()
-  prove every boundary: Int { a.has_boundary(boundary) == b.has_boundary(boundary) }
   boundaries_settle_a_scheme(a, b)
 }

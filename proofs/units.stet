@@ -6,7 +6,8 @@ part of brackets
 
 // Whatever number a record really had, its completed units are in its own row, and in no other.
 pub proof fn converted_records_keep_their_rows(source: Source, divisor: Int, number: Int) {
-  claim if source.to_larger_unit(divisor) returns converted and source.scheme().span().has(number) {
+  claim if source.to_larger_unit(divisor) returns converted
+      and any row in source.rows { row.bracket.has(number) } {
     every i, row in source.rows {
       is_in(number.floor_div(divisor), converted.rows[i].bracket) == is_in(number, row.bracket)
     }
