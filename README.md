@@ -263,7 +263,8 @@ doesn't run out. None of them rests on a call checking its own answer at run tim
 - That after a whole chain of calls, a comparison allows all that the original's records could have
   given. The proofs take one call at a time.
 - That a program which says `must not panic` can make any call, and print what it gives.
-  test/must_not_panic.sh releases two such programs, one of which is the comparison above.
+  slow/must_not_panic.sh releases two such programs, one of which is the comparison above. It's run
+  by hand.
 - That a share's `is_exact` is true just when its ends are equal.
 - How values and refusals print, and speed. That includes the rounding of percentages, and that a
   printed comparison shows its figures, marks and totals.

@@ -12,6 +12,7 @@ import unicode
 
 // A user who writes this line too has the guards proved again, and that proof can't rest on a
 // `proved require` that calls an ordinary function. So such a condition is a plain `require`.
+// slow/must_not_panic.sh makes such a release.
 must not panic
 
 // A range of whole numbers that includes both of its ends, such as ages 18 to 24.

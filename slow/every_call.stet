@@ -1,5 +1,5 @@
 // Makes each of the package's calls, and prints each kind of value and refusal that they give.
-// test/must_not_panic.sh releases it as a user's program, so a new call belongs here too.
+// slow/must_not_panic.sh releases it as a user's program, so a new call belongs here too.
 import brackets {
   Bracket, NamedSource, Row, Scheme, Source, common_range, compare, harmonize, pooled_bounds,
   shared_boundaries,

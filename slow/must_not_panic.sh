@@ -1,6 +1,9 @@
 #!/bin/sh
 # Releases a user's program that says `must not panic`. The package's own proofs don't settle that,
 # since a user's release proves the guards again, from less.
+#
+# Run it from the package's folder after changing any code or proof. The gate doesn't, since it takes
+# a minute and a half with an empty cache.
 set -eu
 
 package=$PWD
@@ -32,4 +35,4 @@ readme_block stet | release
 out/main >printed.txt
 readme_block text | diff - printed.txt
 
-sed 's|^import brackets|import local/brackets|' "$package/tests/every_call.stet" | release
+sed 's|^import brackets|import local/brackets|' "$package/slow/every_call.stet" | release
