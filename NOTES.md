@@ -5,31 +5,31 @@ None.
 
 ## Rules that must always hold
 1. Brackets with a gap or an overlap are never accepted, and sound ones are never refused.
-2. Recoding never loses or invents a record: each source's total stays exactly what it was.
-3. A record only goes into a bracket that holds the whole of its own. It's never placed by a guess.
-4. Every source fits the common brackets, and they're as fine as that allows. They have every shared
-   boundary, and don't depend on the order of the sources. A row that's wholly outside its source's
-   covered range never keeps a boundary out. So for sources made from rows, harmonizing all of one
-   call's results with further sources gives the same brackets and counts as a single call.
-5. An open-ended record only goes into an open bracket, and the common brackets keep every open end.
-6. The true count is never outside the reported bounds, and each bound could really be the count,
-   with every record inside the covered range.
-7. What a refusal says is true, and what it names is really at fault. A list of gaps and overlaps
+2. What a refusal says is true, and what it names is really at fault. A list of gaps and overlaps
    has every gap once, and names every bracket that overlaps another.
-8. Whatever numbers the records really had, the true count, base, share and median are within what a
-   comparison reports, and each reported end could really happen. A share's count and base come from
-   the same numbers, and numbers that leave the base empty give no share and no median.
-9. A comparison never shows a count for a bracket that a source didn't cover, and always marks one
-   that it covered in part. A source covers the range of the rows that it was first made from, empty
-   ones included. Recoding and harmonizing never change that, and no record lies outside it.
-10. A comparison never fails, and its work grows with the rows plus the cells, never with the counts.
-11. A source that's converted to a larger unit has exactly the original's total. Each row keeps its
-    count, and its closed ends are divided and rounded down. An open end stays open.
-12. A conversion is refused just when the divisor is under 1, or two rows would overlap, even if one
-    is empty. Its work grows with the rows, never with the counts or the divisor.
-13. Where the covered range starts or stops partway through a new unit, that unit is partial, and it
-    stays so through every later call. An open end never is. A cell or column that holds one is
-    partly covered and names it, and the common range leaves it out.
+3. Recoding, harmonizing and converting never lose or invent a record, so each source's total stays
+   exactly what it was.
+4. A record only goes into a bracket that holds the whole of its own, and is never placed by a guess.
+   So an open-ended record only goes into an open bracket.
+5. Every source fits the common brackets, and they're as fine as that allows. They have every shared
+   boundary and every open end, and don't depend on the order of the sources. A row that's wholly
+   outside its source's covered range never keeps a boundary out. So for sources made from rows,
+   harmonizing all of one call's results with further sources gives the same brackets and counts as
+   a single call.
+6. Whatever numbers the records really had inside the covered range, the true count, base, share and
+   median are within the reported bounds, and each bound could really happen. A share's count and
+   base come from the same numbers, and numbers that leave the base empty give no share or median.
+7. A source covers the range of the rows that it was first made from, empty ones included, and no
+   record lies outside it. A conversion makes a unit partial where that range starts or stops partway
+   through it, which an open end never does. Recoding and harmonizing never change the range, and a
+   partial unit stays so through every later call. A comparison never shows a count for a bracket
+   that isn't covered. It marks each cell or column that's covered in part or holds a partial unit,
+   and names that unit. The common range leaves partial units out.
+8. A conversion keeps each row's count, divides its closed ends and rounds them down, and leaves an
+   open end open. It's refused just when the divisor is under 1, or two rows would overlap, even if
+   one is empty.
+9. A comparison never fails. Its work grows with the rows plus the cells, and a conversion's with the
+   rows. Neither grows with the counts or the divisor.
 
 ## Other rules that a user would notice
 - Sources count different records, so one source's counts never narrow another's bounds.
