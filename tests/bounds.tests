@@ -1,5 +1,5 @@
 import brackets { BadCount, Bounds, Bracket, Row, Source, pooled_bounds }
-import ./helpers { Ruler, Shape, Table, between, row }
+import ./helpers { Ruler, Shape, Table, between, census, row, wide_survey }
 
 fn survey() -> Source {
   Source.new([row(18, 24, 40), row(25, 34, 60), Row { bracket: Bracket.at_least(35), count: 7 }])
@@ -26,6 +26,13 @@ test "an open row's records may lie above any closed bracket" {
 test "bounds print in words" {
   expect "{Bounds { least: 4, most: 4 }}" == "exactly 4"
   expect "{Bounds { least: 4, most: 9 }}" == "between 4 and 9"
+}
+
+test "pooled bounds keep each source's records inside its covered range" {
+  both: List<Source> = [wide_survey(), census()]
+  expect pooled_bounds(both, between(15, 17)) == Bounds { least: 0, most: 20 }
+  expect pooled_bounds(both, between(18, 29)) == Bounds { least: 40, most: 170 }
+  expect pooled_bounds(both, Bracket.at_least(65)) == Bounds { least: 25, most: 25 }
 }
 
 test "pooled bounds fail only if they don't fit in an Int" {

@@ -1,5 +1,7 @@
 import brackets { BadScheme, Bracket, Row, Scheme, Source, harmonize }
-import ./helpers { Ruler, Shape, Table, between, counts_of, open_row, row }
+import ./helpers {
+  Ruler, Shape, Table, between, counts_of, open_row, printed_cells, row, survey, wide_survey,
+}
 import ./history { History }
 
 test "the spec's two sources share only the bracket from 18 to 34" {
@@ -58,6 +60,41 @@ test "harmonizing in steps keeps the brackets of a range that no earlier source 
 test "an empty row that its source covers still merges another's brackets" {
   both = harmonize([children(), Source.new([row(0, 17, 0), row(18, 64, 100)])])
   expect both.scheme.brackets == [between(0, 17), between(18, 64)]
+}
+
+test "a row that's only partly covered goes by its whole bracket" {
+  expect wide_survey().recode(survey().scheme()) fails misfit
+    and "{misfit}" == "15 to 24 straddles the boundary at 18"
+
+  other = Source.new([row(15, 17, 3), row(18, 24, 4), row(25, 64, 5), open_row(65, 6)])
+  both = harmonize([wide_survey(), other])
+  expect both.scheme.brackets == [between(15, 24), Bracket.at_least(25)]
+  expect counts_of(both.sources[1]) == [7, 11]
+}
+
+test "a row outside the covered range gives its own ends, and keeps no boundary out" {
+  all_ages = Scheme.new([between(0, 9), between(10, 17), between(18, 64), Bracket.at_least(65)])
+  recoded = survey().recode(all_ages)
+  expect harmonize([recoded]).sources == [recoded]
+
+  both = harmonize([recoded, Source.new([row(5, 17, 5)])])
+  expect both.scheme.brackets
+    == [between(0, 4), between(5, 17), between(18, 64), Bracket.at_least(65)]
+  expect counts_of(both.sources[0]) == [0, 0, 100, 0]
+}
+
+test "all of a source's rows may be outside its covered range" {
+  moved = Source.new([row(0, 9, 0)]).recode(Scheme.new([between(20, 29)]))
+  expect printed_cells(moved, [between(0, 9), between(10, 29)]) == ["exactly 0", "not covered"]
+  expect harmonize([moved]).sources == [moved]
+  expect harmonize([moved, Source.new([row(20, 24, 1), row(25, 29, 2)])]).scheme.brackets
+    == [between(20, 24), between(25, 29)]
+}
+
+test "the finest scheme for raw records merges their overlaps, and fills their gaps" {
+  records = [Bracket.at_least(65), between(20, 29), Bracket.exactly(40), between(18, 24)]
+  expect "{Scheme.finest_for(records).brackets}"
+    == "[18 to 29, 30 to 39, 40, 41 to 64, 65 and over]"
 }
 
 test "there has to be something to harmonize" {

@@ -94,7 +94,7 @@ pub fn Ruler.source(self, sample: Table) -> Source {
 
 pub fn open_row(low: Int, count: Int) -> Row { Row { bracket: Bracket.at_least(low), count } }
 
-// These four sources are used by the worked cases of a comparison.
+// These sources are shared by the worked cases.
 pub fn north() -> Source {
   Source.new([row(18, 24, 40), row(25, 34, 60), row(35, 64, 150), open_row(65, 50)])
 }
@@ -104,6 +104,11 @@ pub fn south() -> Source {
 }
 
 pub fn survey() -> Source { Source.new([row(18, 24, 40), row(25, 64, 60)]) }
+
+// Its rows reach past the range that it covers, at both ends.
+pub fn wide_survey() -> Source {
+  survey().recode(Scheme.new([between(15, 24), Bracket.at_least(25)]))
+}
 
 pub fn census() -> Source {
   Source.new([row(0, 14, 30), row(15, 24, 20), row(25, 64, 50), open_row(65, 25)])
@@ -122,4 +127,8 @@ pub fn is_covered_by(source: Source, number: Int) -> Bool {
 pub fn column_of(source: Source, brackets: [Bracket]) -> Column {
   scheme = Scheme.new(brackets) catch e { panic("a test's table was refused: {e}") }
   compare([NamedSource { name: "Only", source }], scheme).columns[0]
+}
+
+pub fn printed_cells(source: Source, brackets: [Bracket]) -> List<Text> {
+  column_of(source, brackets).cells.map(cell => "{cell}")
 }

@@ -1,5 +1,10 @@
-import brackets { BadConversion, Bounds, Bracket, Row, Scheme, Source, common_range, harmonize }
-import ./helpers { Ruler, Table, between, census, column_of, counts_of, open_row, row }
+import brackets {
+  BadConversion, Bounds, Bracket, NamedSource, Row, Scheme, Source, common_range, compare,
+  harmonize,
+}
+import ./helpers {
+  Ruler, Table, between, census, column_of, counts_of, open_row, printed_cells, row,
+}
 
 const smallest = Int.min_value()
 const largest = Int.max_value()
@@ -80,16 +85,21 @@ test "rows that would overlap are refused, lowest first, until they're merged" {
   expect merged.to_larger_unit(12).rows == [row(0, 0, 1), row(1, 2, months.total - 1)]
 }
 
+test "empty rows that recoding added can make a conversion overlap" {
+  months = Source.new([row(12, 23, 5), row(24, 35, 7)])
+  expect months.to_larger_unit(12).rows == [row(1, 1, 5), row(2, 2, 7)]
+
+  scheme = Scheme.new([between(0, 5), between(6, 11), between(12, 23), between(24, 35)])
+  expect refusal_of(months.recode(scheme), 12)
+    == "0 to 5 and 6 to 11 would overlap, since 6 isn't a multiple of 12"
+}
+
 test "a source may start and stop partway through a unit" {
   months = Source.new([row(6, 23, 7), row(24, 50, 8)])
   expect months.to_larger_unit(12).rows == [row(0, 1, 7), row(2, 4, 8)]
 }
 
 fn nutrition() -> Source { Source.new([row(6, 11, 60), row(12, 59, 480)]) }
-
-fn printed_cells(source: Source, brackets: [Bracket]) -> List<Text> {
-  column_of(source, brackets).cells.map(cell => "{cell}")
-}
 
 test "a year that was only partly asked is marked" {
   whole_years = Scheme.new([between(0, 11), between(12, 59)])
@@ -119,6 +129,27 @@ test "the last unit may be partial, or both ends" {
   both = Source.new([row(6, 18, 5)]).to_larger_unit(12)
   expect printed_cells(both, [between(0, 1)]) == ["exactly 5 (100.0%), only part of 0 and 1"]
   expect common_range([both]) is none
+}
+
+test "a negative unit may be partial" {
+  dollars = Source.new([row(-150, -1, 3), row(0, 249, 5)]).to_larger_unit(100)
+  expect dollars.rows == [row(-2, -1, 3), row(0, 2, 5)]
+  expect common_range([dollars]) == between(-1, 1)
+
+  signs = Scheme.new([Bracket.at_most(-1), Bracket.at_least(0)])
+  expect printed_cells(dollars, signs.brackets) == [
+    "exactly 3 (37.5%), -2 to -1 only, only part of -2",
+    "exactly 5 (62.5%), 0 to 2 only, only part of 2",
+  ]
+
+  printed = "{compare([NamedSource { name: "Dollars", source: dollars }], signs)}"
+  expect printed.lines()[3] == "Coverage      -2 to 2 only, only part of -2 and 2"
+}
+
+test "a unit is still partial after recoding drops its empty row" {
+  years = Source.new([row(6, 11, 0), row(12, 59, 480)]).to_larger_unit(12)
+  expect printed_cells(years.recode(Scheme.new([between(1, 4)])), [between(0, 0), between(1, 4)])
+    == ["exactly 0 (0.0%), only part of 0", "exactly 480 (100.0%)"]
 }
 
 test "a source may cover no whole unit" {
