@@ -1,13 +1,8 @@
 // Runs every call on far more data than real tables have, so that quadratic work would show.
 import brackets { Bracket, Row, Scheme, Source, harmonize, pooled_bounds, shared_boundaries }
+import ./verify { WrongAnswer, verify }
 
 const range_size = 3_000_000
-
-data WrongAnswer { call: Text }
-
-fn verify(call: Str, is_right: Bool) {
-  if not is_right { fail WrongAnswer { call } }
-}
 
 // One record for each number, in rows of one width. The step is prime, so it scrambles their order.
 fn even_source(width: Int) -> Source {
@@ -41,7 +36,7 @@ fn verify_many_faults() {
     return
   }
 
-  fail WrongAnswer { call: "Scheme.new" }
+  fail WrongAnswer { about: "Scheme.new" }
 }
 
 // A million rows, with counts and a divisor that are far too large to step through.

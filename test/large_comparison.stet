@@ -1,14 +1,9 @@
 // Compares far more rows and cells than real tables have, so that work which grew with their
 // product, or with the counts, would show.
 import brackets { Bounds, Bracket, NamedSource, Row, Scheme, Source, common_range, compare }
+import ./verify { verify }
 
 const per_row = 1_000_000_000_000
-
-data WrongAnswer { about: Text }
-
-fn verify(about: Str, is_right: Bool) {
-  if not is_right { fail WrongAnswer { about } }
-}
 
 fn even_scheme(low: Int, width: Int, size: Int) -> Scheme {
   Scheme.new(List.filled_by(size, i => Bracket.from_until(low + i * width, low + (i + 1) * width)))

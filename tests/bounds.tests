@@ -1,26 +1,26 @@
 import brackets { BadCount, Bounds, Bracket, Row, Source, pooled_bounds }
-import ./helpers { Ruler, Shape, Table, between, census, row, wide_survey }
+import ./helpers { Ruler, Shape, Table, between, census, open_row, row, wide_survey }
 
-fn survey() -> Source {
-  Source.new([row(18, 24, 40), row(25, 34, 60), Row { bracket: Bracket.at_least(35), count: 7 }])
+fn adults() -> Source {
+  Source.new([row(18, 24, 40), row(25, 34, 60), open_row(35, 7)])
 }
 
 test "a straddling row counts toward the upper bound alone" {
-  expect survey().bounds(between(18, 29)) == Bounds { least: 40, most: 100 }
-  expect survey().bounds(between(24, 35)) == Bounds { least: 60, most: 107 }
-  expect survey().bounds(Bracket.exactly(30)) == Bounds { least: 0, most: 60 }
+  expect adults().bounds(between(18, 29)) == Bounds { least: 40, most: 100 }
+  expect adults().bounds(between(24, 35)) == Bounds { least: 60, most: 107 }
+  expect adults().bounds(Bracket.exactly(30)) == Bounds { least: 0, most: 60 }
 }
 
 test "the count is exact when no row straddles the bracket's ends" {
-  expect survey().bounds(between(0, 34)) == Bounds { least: 100, most: 100 }
-  expect survey().bounds(Bracket.at_most(17)) == Bounds { least: 0, most: 0 }
-  expect survey().bounds(Bracket.any_number()) == Bounds { least: 107, most: 107 }
+  expect adults().bounds(between(0, 34)) == Bounds { least: 100, most: 100 }
+  expect adults().bounds(Bracket.at_most(17)) == Bounds { least: 0, most: 0 }
+  expect adults().bounds(Bracket.any_number()) == Bounds { least: 107, most: 107 }
 }
 
 test "an open row's records may lie above any closed bracket" {
-  expect survey().bounds(between(35, 1_000_000)) == Bounds { least: 0, most: 7 }
-  expect survey().bounds(Bracket.at_least(1_000_000)) == Bounds { least: 0, most: 7 }
-  expect survey().bounds(Bracket.at_least(35)).is_exact()
+  expect adults().bounds(between(35, 1_000_000)) == Bounds { least: 0, most: 7 }
+  expect adults().bounds(Bracket.at_least(1_000_000)) == Bounds { least: 0, most: 7 }
+  expect adults().bounds(Bracket.at_least(35)).is_exact()
 }
 
 test "bounds print in words" {

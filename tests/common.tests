@@ -1,4 +1,4 @@
-import brackets { BadScheme, Bracket, Row, Scheme, Source, harmonize }
+import brackets { BadScheme, Bracket, Scheme, Source, harmonize }
 import ./helpers {
   Ruler, Shape, Table, between, counts_of, open_row, printed_cells, row, survey, wide_survey,
 }
@@ -17,7 +17,7 @@ test "the spec's two sources share only the bracket from 18 to 34" {
 test "a bracket that joins an open one is open" {
   both = harmonize([
     Source.new([row(18, 59, 5), row(60, 69, 2), row(70, 120, 1)]),
-    Source.new([row(18, 59, 7), row(60, 64, 3), Row { bracket: Bracket.at_least(65), count: 4 }]),
+    Source.new([row(18, 59, 7), row(60, 64, 3), open_row(65, 4)]),
   ])
 
   expect both.scheme.brackets == [between(18, 59), Bracket.at_least(60)]

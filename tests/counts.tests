@@ -2,8 +2,6 @@
 import brackets { BadCount, Bounds, Bracket, Row, Source, harmonize, pooled_bounds }
 import ./helpers { Layout, Ruler, Shape, SmallCount, counts_of, row }
 
-const largest = Int.max_value()
-
 // A large count is a share of the room that the earlier rows have left in an Int, so that a total
 // often lands on the limit, or just short of it.
 type Share = few(SmallCount) | half | all_but(SmallCount)
@@ -12,7 +10,7 @@ type Share = few(SmallCount) | half | all_but(SmallCount)
 data LargeTable { layout: Layout, shares: [Share; 9] }
 
 fn large_source(ruler: Ruler, sample: LargeTable) -> Source {
-  var rows = List<Row>(), room = largest
+  var rows = List<Row>(), room = Int.max_value()
   for at, bracket in ruler.scheme(sample.layout).brackets {
     count = match sample.shares[at] {
       :few(few) => min(few, room)
@@ -42,12 +40,13 @@ fn total_touching(ruler: Ruler, rows: [Row], bracket: Bracket) -> i128 {
 }
 
 test "counts are accepted exactly when none is negative and their total fits" {
-  edges = [Int.min_value(), -1, 0, 1, largest / 2, largest / 2 + 1, largest - 1, largest]
+  half = Int.max_value() / 2
+  edges = [Int.min_value(), -1, 0, 1, half, half + 1, Int.max_value() - 1, Int.max_value()]
   rows: List<Row> = [row(20, 29, each(edges)), row(0, 9, each(edges)), row(10, 19, each(edges))]
 
   if rows.first_where(given => given.count < 0) is some(first) {
     expect Source.new(rows) fails BadCount.negative(named) and named == first
-  } else if total_of(rows) > largest {
+  } else if total_of(rows) > Int.max_value() {
     expect Source.new(rows) fails BadCount.total_too_large
   } else {
     expect Source.new(rows).total == total_of(rows)
@@ -91,7 +90,7 @@ test "bounds on large counts match the model" (a: LargeTable, b: LargeTable, sha
 
   least = total_within(ruler, first.rows + second.rows, requested)
   most = total_touching(ruler, first.rows + second.rows, requested)
-  if most > largest {
+  if most > Int.max_value() {
     expect pooled_bounds([first, second], requested) fails BadCount.total_too_large
   } else {
     expect pooled_bounds([first, second], requested)

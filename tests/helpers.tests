@@ -1,9 +1,6 @@
 // Small brackets for generated tests, and a model that knows a bracket only as a set of numbers.
 import brackets { Bounds, Bracket, Column, NamedSource, Row, Scheme, Source, compare }
 
-const bottom = Int.min_value()
-const top = Int.max_value()
-
 // Closed ends are drawn from so few marks that brackets often meet, overlap and repeat.
 pub type End = Int where 0 <= it <= 7
 
@@ -16,10 +13,19 @@ pub fn Ruler.number_at(self, end: End) -> Int {
   match self {
     :small => end
     :around_zero => end - 4
-    :lowest => bottom + end
-    :highest => top - 7 + end
+    :lowest => Int.min_value() + end
+    :highest => Int.max_value() - 7 + end
     // These are far enough apart that subtracting one from another can overflow.
-    :spread => [bottom, bottom + 1, -(1 << 62), -1, 0, (1 << 32) + 1, top - 1, top][end]
+    :spread => [
+      Int.min_value(),
+      Int.min_value() + 1,
+      -(1 << 62),
+      -1,
+      0,
+      (1 << 32) + 1,
+      Int.max_value() - 1,
+      Int.max_value(),
+    ][end]
   }
 }
 
@@ -37,7 +43,7 @@ pub fn Ruler.numbers(self) -> List<Int> {
 }
 
 // The places for a boundary. The smallest Int isn't one, since no number is below it.
-pub fn Ruler.cuts(self) -> List<Int> { @numbers().filter(number => number > bottom) }
+pub fn Ruler.cuts(self) -> List<Int> { @numbers().filter(number => number > Int.min_value()) }
 
 pub fn Ruler.bracket(self, shape: Shape) -> Bracket {
   match shape {
@@ -65,7 +71,7 @@ pub data Layout { span: Shape, cuts: List<End> }
 
 pub fn Ruler.scheme(self, layout: Layout) -> Scheme {
   span = @bracket(layout.span)
-  var brackets = List<Bracket>(), low = span.low() else bottom
+  var brackets = List<Bracket>(), low = span.low() else Int.min_value()
   for cut in layout.cuts.map(end => @number_at(end)).sorted() {
     if low < cut and span.has(cut) {
       brackets.push(between(low, cut - 1))
@@ -73,7 +79,7 @@ pub fn Ruler.scheme(self, layout: Layout) -> Scheme {
     }
   }
 
-  brackets.push(between(low, span.high() else top))
+  brackets.push(between(low, span.high() else Int.max_value()))
   Scheme.new(brackets) catch e { panic("a sound scheme was refused: {e}") }
 }
 

@@ -1,7 +1,7 @@
 import brackets {
   BadCount, BadScheme, Bracket, Misfit, RecordMisfit, Row, Scheme, Source, harmonize,
 }
-import ./helpers { Layout, Ruler, Table, between, counts_of, row }
+import ./helpers { Layout, Ruler, Table, between, counts_of, open_row, row }
 
 test "rows are put in order, and keep their counts" {
   source = Source.new([row(25, 34, 60), row(18, 24, 40)])
@@ -49,10 +49,10 @@ test "a row is neither split nor dropped, unless it's empty" {
 
 test "an open row can be recoded into closed brackets only if it's empty" {
   closed = Scheme.new([between(18, 64), between(65, 120)])
-  occupied = Source.new([row(18, 64, 5), Row { bracket: Bracket.at_least(65), count: 1 }])
+  occupied = Source.new([row(18, 64, 5), open_row(65, 1)])
   expect occupied.recode(closed) fails Misfit.straddles(_, 121)
 
-  empty = Source.new([row(18, 64, 5), Row { bracket: Bracket.at_least(65), count: 0 }])
+  empty = Source.new([row(18, 64, 5), open_row(65, 0)])
   expect empty.recode(closed).rows == [row(18, 64, 5), row(65, 120, 0)]
   expect harmonize([empty]).scheme.span() == Bracket.at_least(18)
 }

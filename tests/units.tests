@@ -6,9 +6,6 @@ import ./helpers {
   Ruler, Table, between, census, column_of, counts_of, open_row, printed_cells, row,
 }
 
-const smallest = Int.min_value()
-const largest = Int.max_value()
-
 fn clinic() -> Source {
   Source.new([row(0, 11, 30), row(12, 23, 25), row(24, 59, 80)])
 }
@@ -56,7 +53,7 @@ test "a divisor of 1 gives an equal source, and one under 1 is refused" {
   expect refusal_of(clinic(), 0) == "the divisor must be at least 1, but it's 0"
   expect refusal_of(clinic(), -12) == "the divisor must be at least 1, but it's -12"
 
-  divisor = each(0, -1, -12, smallest)
+  divisor = each(0, -1, -12, Int.min_value())
   expect clinic().to_larger_unit(divisor) fails BadConversion.divisor_under_one(named)
     and named == divisor
 }
@@ -64,7 +61,7 @@ test "a divisor of 1 gives an equal source, and one under 1 is refused" {
 test "the largest counts are kept" {
   waits = Source.new([row(0, 59, 9_223_372_036_854_775_806), row(60, 179, 1)])
   expect waits.to_larger_unit(60).rows == [row(0, 0, 9_223_372_036_854_775_806), row(1, 2, 1)]
-  expect waits.to_larger_unit(60).total == largest
+  expect waits.to_larger_unit(60).total == Int.max_value()
 }
 
 test "open ends stay open" {
@@ -73,7 +70,7 @@ test "open ends stay open" {
   dollars = cents.to_larger_unit(100)
   expect "{dollars.scheme().brackets}" == "[-1 and under, 0, 1 and over]"
   expect dollars.bounds(Bracket.at_least(1)) == Bounds { least: 5, most: 5 }
-  expect dollars.bounds(between(0, largest / 100)) == Bounds { least: 4, most: 9 }
+  expect dollars.bounds(between(0, Int.max_value() / 100)) == Bounds { least: 4, most: 9 }
 }
 
 test "rows that would overlap are refused, lowest first, until they're merged" {
@@ -182,16 +179,16 @@ fn completed_units(number: Int, divisor: Int) -> Int {
   if toward_zero * divisor > number { toward_zero - 1 } else { toward_zero }
 }
 
-// Converts a row's ends as the ticket says, without a thought for its neighbors.
+// Divides a row's closed ends and rounds them down, without a thought for its neighbors.
 fn model_row(given: Row, divisor: Int) -> Row {
-  low = given.bracket.low().map(end => completed_units(end, divisor)) else smallest
-  high = given.bracket.high().map(end => completed_units(end, divisor)) else largest
+  low = given.bracket.low().map(end => completed_units(end, divisor)) else Int.min_value()
+  high = given.bracket.high().map(end => completed_units(end, divisor)) else Int.max_value()
   row(low, high, given.count)
 }
 
 test "a conversion matches the model, and is refused just if its rows are" (sample: Table) {
   source = each(Ruler.all).source(sample)
-  divisor = each(1, 2, 3, 7, 1 << 62, largest)
+  divisor = each(1, 2, 3, 7, 1 << 62, Int.max_value())
   rows = source.rows.map(given => model_row(given, divisor))
 
   expected = Source.new(rows) catch _ {
