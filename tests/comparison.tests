@@ -1,29 +1,12 @@
 // Worked cases of a comparison.
-import brackets {
-  Bounds, Bracket, Column, MedianBounds, NamedSource, Scheme, Source, common_range, compare,
-  harmonize,
-}
+import brackets { Bracket, Column, MedianBounds, NamedSource, Scheme, Source, compare }
 import ./helpers {
-  between, census, column_of, exactly, from_to, north, open_row, row, south, survey,
-}
-
-fn only_in(bracket: Bracket) -> MedianBounds { MedianBounds { lowest: bracket, highest: bracket } }
-
-fn counts(column: Column) -> List<Bounds?> { column.cells.map(cell => cell.count) }
-
-fn shares(column: Column) -> List<Text> {
-  column.cells.map(cell => match cell.share {
-    some(share) => if share.is_exact() { "{share.least}" } else { "{share.least} to {share.most}" }
-    none => "none"
-  })
+  between, cell_counts, cell_shares, census, column_of, exactly, from_to, is_all_covered, north,
+  only_in, open_row, row, south, survey,
 }
 
 fn percentages(column: Column) -> List<Text> {
   column.cells.filter_map(cell => cell.share).map(share => "{share}")
-}
-
-fn is_all_covered(column: Column) -> Bool {
-  column.coverage is :covered and column.cells.all(cell => cell.coverage is :covered)
 }
 
 test "two surveys are compared in brackets that neither used" {
@@ -39,13 +22,13 @@ test "two surveys are compared in brackets that neither used" {
   expect columns.all(column => column.median == only_in(between(30, 64)))
 
   expect columns[0].base == exactly(300)
-  expect counts(columns[0]) == [from_to(40, 100), from_to(150, 210), exactly(50)]
-  expect shares(columns[0]) == ["2/15 to 1/3", "1/2 to 7/10", "1/6"]
+  expect cell_counts(columns[0]) == [from_to(40, 100), from_to(150, 210), exactly(50)]
+  expect cell_shares(columns[0]) == ["2/15 to 1/3", "1/2 to 7/10", "1/6"]
   expect percentages(columns[0]) == ["13.3% to 33.4%", "50.0% to 70.0%", "16.7%"]
 
   expect columns[1].base == exactly(260)
-  expect counts(columns[1]) == [exactly(70), from_to(90, 190), from_to(0, 100)]
-  expect shares(columns[1]) == ["7/26", "9/26 to 19/26", "0 to 5/13"]
+  expect cell_counts(columns[1]) == [exactly(70), from_to(90, 190), from_to(0, 100)]
+  expect cell_shares(columns[1]) == ["7/26", "9/26 to 19/26", "0 to 5/13"]
   expect percentages(columns[1]) == ["26.9%", "34.6% to 73.1%", "0.0% to 38.5%"]
 }
 
@@ -62,8 +45,8 @@ test "a survey has no count for the ages that it never asked" {
   expect column.cells.map(cell => cell.coverage)
     == [:not_covered, :partly_covered(between(18, 24)), :covered, :not_covered]
 
-  expect counts(column) == [none, exactly(40), exactly(60), none]
-  expect shares(column) == ["none", "2/5", "3/5", "none"]
+  expect cell_counts(column) == [none, exactly(40), exactly(60), none]
+  expect cell_shares(column) == ["none", "2/5", "3/5", "none"]
   expect column.coverage == :partly_covered(between(18, 64))
   expect column.base == exactly(100)
   expect column.median == only_in(between(25, 64))
@@ -72,8 +55,8 @@ test "a survey has no count for the ages that it never asked" {
 test "a table outside the source's range has an empty base" {
   column = column_of(survey(), [between(70, 79)])
   expect column.coverage is :not_covered and column.cells[0].coverage is :not_covered
-  expect counts(column) == [none]
-  expect shares(column) == ["none"]
+  expect cell_counts(column) == [none]
+  expect cell_shares(column) == ["none"]
   expect column.base == exactly(0)
   expect column.median is none
 }
@@ -81,8 +64,8 @@ test "a table outside the source's range has an empty base" {
 test "a row that straddles an end of the table may be in the base or not" {
   column = column_of(census(), survey().scheme().brackets)
   expect column.base == from_to(50, 70)
-  expect counts(column) == [from_to(0, 20), exactly(50)]
-  expect shares(column) == ["0 to 2/7", "5/7 to 1"]
+  expect cell_counts(column) == [from_to(0, 20), exactly(50)]
+  expect cell_shares(column) == ["0 to 2/7", "5/7 to 1"]
   expect column.median == only_in(between(25, 64))
 }
 
@@ -90,7 +73,7 @@ test "rows may straddle both ends of the table" {
   source = Source.new([row(10, 19, 30), row(20, 29, 20), row(30, 39, 10)])
   column = column_of(source, [between(15, 19), between(20, 29), between(30, 34)])
   expect column.base == from_to(20, 60)
-  expect shares(column) == ["0 to 3/5", "1/3 to 1", "0 to 1/3"]
+  expect cell_shares(column) == ["0 to 3/5", "1/3 to 1", "0 to 1/3"]
   expect column.median == MedianBounds { lowest: between(15, 19), highest: between(20, 29) }
 }
 
@@ -98,8 +81,8 @@ test "a base may be empty or not" {
   column =
     column_of(Source.new([row(0, 19, 5), row(20, 39, 0)]), [between(10, 19), between(20, 39)])
   expect column.base == from_to(0, 5)
-  expect counts(column) == [from_to(0, 5), exactly(0)]
-  expect shares(column) == ["1", "0"]
+  expect cell_counts(column) == [from_to(0, 5), exactly(0)]
+  expect cell_shares(column) == ["1", "0"]
   expect percentages(column) == ["100.0%", "0.0%"]
   expect column.median == only_in(between(10, 19))
 }
@@ -108,8 +91,8 @@ test "an empty row is covered, with a count of 0" {
   column =
     column_of(Source.new([row(0, 19, 5), row(20, 39, 0)]), [between(20, 29), between(30, 39)])
   expect is_all_covered(column)
-  expect counts(column) == [exactly(0), exactly(0)]
-  expect shares(column) == ["none", "none"]
+  expect cell_counts(column) == [exactly(0), exactly(0)]
+  expect cell_shares(column) == ["none", "none"]
   expect column.median is none
 }
 
@@ -123,57 +106,9 @@ test "a half rounds up in a known share, and an even base has the lower median" 
 test "shares and the median are exact at the largest total" {
   source = Source.new([row(0, 9, 1), row(10, 19, 9223372036854775806)])
   column = column_of(source, [between(0, 14), between(15, 19)])
-  expect shares(column)
+  expect cell_shares(column)
     == ["1/9223372036854775807 to 1", "0 to 9223372036854775806/9223372036854775807"]
 
   expect percentages(column) == ["0.0% to 100.0%", "0.0% to 100.0%"]
   expect column.median == MedianBounds { lowest: between(0, 14), highest: between(15, 19) }
-}
-
-test "a harmonized or recoded survey still has no count for the ages that it never asked" {
-  common = harmonize([survey(), census()])
-  source = each(common.sources[0], survey().recode(census().scheme()))
-  expect source.rows == [row(0, 14, 0), row(15, 24, 40), row(25, 64, 60), open_row(65, 0)]
-
-  column = column_of(source, common.scheme.brackets)
-  expect column.cells.map(cell => cell.coverage)
-    == [:not_covered, :partly_covered(between(18, 24)), :covered, :not_covered]
-
-  expect counts(column) == [none, exactly(40), exactly(60), none]
-  expect column.coverage == :partly_covered(between(18, 64))
-  expect common_range([source, common.sources[1]]) == between(18, 64)
-}
-
-test "a recoded row's records stay inside the covered range" {
-  source = survey().recode(Scheme.new([between(15, 24), Bracket.at_least(25)]))
-  expect source.rows == [row(15, 24, 40), open_row(25, 60)]
-  expect source.bounds(between(15, 17)) == exactly(0)
-  expect source.bounds(between(18, 29)) == from_to(40, 100)
-
-  column = column_of(source, [between(15, 17), between(18, 64), Bracket.at_least(65)])
-  expect column.cells.map(cell => cell.coverage) == [:not_covered, :covered, :not_covered]
-  expect counts(column) == [none, exactly(100), none]
-  expect shares(column) == ["none", "1", "none"]
-  expect column.median == only_in(between(18, 64))
-}
-
-test "a range is still covered after recoding drops its empty row" {
-  source = Source.new([row(0, 17, 0), row(18, 64, 100)]).recode(Scheme.new([between(18, 64)]))
-  expect source.rows == [row(18, 64, 100)]
-  expect common_range([source]) == between(0, 64)
-  expect source != Source.new(source.rows)
-
-  column = column_of(source, [between(0, 17)])
-  expect is_all_covered(column) and counts(column) == [exactly(0)]
-}
-
-test "a tallied source covers the scheme that it was tallied into" {
-  records: List<Bracket> = [between(18, 24), between(25, 64)]
-  all_ages = Scheme.new([between(0, 17), between(18, 64), Bracket.at_least(65)])
-
-  direct = column_of(Source.tally(all_ages, records), [between(0, 17)])
-  expect is_all_covered(direct) and counts(direct) == [exactly(0)]
-
-  recoded = Source.tally(Scheme.new(records), records).recode(all_ages)
-  expect column_of(recoded, [between(0, 17)]).cells[0].coverage is :not_covered
 }

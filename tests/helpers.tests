@@ -1,5 +1,5 @@
 // Small brackets for generated tests, and a model that knows a bracket only as a set of numbers.
-import brackets { Bounds, Bracket, Column, NamedSource, Row, Scheme, Source, compare }
+import brackets { Bounds, Bracket, Column, MedianBounds, NamedSource, Row, Scheme, Source, compare }
 
 // Closed ends are drawn from so few marks that brackets often meet, overlap and repeat.
 pub type End = Int where 0 <= it <= 7
@@ -137,4 +137,21 @@ pub fn column_of(source: Source, brackets: [Bracket]) -> Column {
 
 pub fn printed_cells(source: Source, brackets: [Bracket]) -> List<Text> {
   column_of(source, brackets).cells.map(cell => "{cell}")
+}
+
+pub fn only_in(bracket: Bracket) -> MedianBounds {
+  MedianBounds { lowest: bracket, highest: bracket }
+}
+
+pub fn cell_counts(column: Column) -> List<Bounds?> { column.cells.map(cell => cell.count) }
+
+pub fn cell_shares(column: Column) -> List<Text> {
+  column.cells.map(cell => match cell.share {
+    some(share) => if share.is_exact() { "{share.least}" } else { "{share.least} to {share.most}" }
+    none => "none"
+  })
+}
+
+pub fn is_all_covered(column: Column) -> Bool {
+  column.coverage is :covered and column.cells.all(cell => cell.coverage is :covered)
 }
