@@ -21,18 +21,18 @@ pub fn Source.bounds(self, bracket: Bracket) -> Bounds {
   claim result.most == count_overlapping(@cut_rows(), bracket)
   claim 0 <= result.least <= result.most <= @total
 
-  asked = @covered.intersection(bracket) else return Bounds { least: 0, most: 0 }
+  covered_part = @covered.intersection(bracket) else return Bounds { least: 0, most: 0 }
 
   // A row may reach past the covered range, but its records don't. Opening the bracket there has
   // the effect of cutting each row, at half the cost.
   opened = Bracket {
-    first: if asked.first == @covered.first { Int.min_value() } else { asked.first },
-    last: if asked.last == @covered.last { Int.max_value() } else { asked.last },
+    first: if covered_part.first == @covered.first { Int.min_value() } else { covered_part.first },
+    last: if covered_part.last == @covered.last { Int.max_value() } else { covered_part.last },
   }
 
   // Only the overlapping rows are visited, so bounding each bracket of a large scheme stays cheap.
-  start = @rows.partition_point(row => row.bracket.last < asked.first)
-  end = @rows.partition_point(row => row.bracket.first <= asked.last)
+  start = @rows.partition_point(row => row.bracket.last < covered_part.first)
+  end = @rows.partition_point(row => row.bracket.first <= covered_part.last)
 
   var least = 0, most = 0
   for at in start..end {

@@ -53,11 +53,16 @@ fn top_of(sources: [Source]) -> Int {
 
 fn marks_of(sources: [Source], top: Int) -> List<Bracket> {
   proved require every source in sources { source.is_at_most(top) }
-  claim are_marks_of(result, brackets_of(sources), asked_brackets_of(sources), top)
+  claim are_marks_of(result, brackets_of(sources), binding_brackets_of(sources), top)
 
   var marks = List<Bracket>()
   for at, source in sources {
-    invariant are_marks_of(marks, brackets_of(sources[..at]), asked_brackets_of(sources[..at]), top)
+    invariant are_marks_of(
+      marks,
+      brackets_of(sources[..at]),
+      binding_brackets_of(sources[..at]),
+      top,
+    )
 
     marks.extend(source.marks(top))
   }
@@ -77,7 +82,7 @@ fn Source.top(self) -> Int {
 // none do.
 fn Source.marks(self, top: Int) -> List<Bracket> {
   proved require @is_at_most(top)
-  claim are_marks_of(result, @rows.map(row => row.bracket), @asked_brackets(), top)
+  claim are_marks_of(result, @rows.map(row => row.bracket), @binding_brackets(), top)
 
   var marks = @rows.map(row => {
     if @covered.overlaps(row.bracket) { row.bracket } else { Bracket.exactly(row.bracket.first) }
@@ -130,7 +135,7 @@ fn cut_at_starts(sorted: [Bracket], top: Int) -> Scheme {
 }
 
 // Returns the finest scheme that can hold each of the brackets, which may come from any number of
-// schemes or records, in any order. A range between them that none of them covers gets a bracket of
+// schemes or records, in any order. A range between them that none of them holds gets a bracket of
 // its own. It fails only if there are no brackets.
 pub fn Scheme.finest_for(brackets: [Bracket]) -> Scheme fails BadScheme {
   claim fails == brackets.is_empty()
@@ -225,22 +230,23 @@ pub spec fn brackets_of(sources: [Source]) -> [Bracket] {
   sources.flat_map(source => source.rows.map(row => row.bracket))
 }
 
-// The brackets of the rows that aren't wholly outside the covered range.
-pub spec fn Source.asked_brackets(self) -> [Bracket] {
+// A row is binding unless it's wholly outside the covered range. It could have records, so the
+// common brackets have to keep it in one piece.
+pub spec fn Source.binding_brackets(self) -> [Bracket] {
   @rows.map(row => row.bracket).filter(bracket => @covered.overlaps(bracket))
 }
 
-pub spec fn asked_brackets_of(sources: [Source]) -> [Bracket] {
-  sources.flat_map(source => source.asked_brackets())
+pub spec fn binding_brackets_of(sources: [Source]) -> [Bracket] {
+  sources.flat_map(source => source.binding_brackets())
 }
 
-// The scheme reaches just as far as the sources' rows, and holds each one that was asked about.
-// It's cut just where some row starts or stops, and none that was asked about carries on.
+// The scheme reaches just as far as the sources' rows, and holds each binding one. It's cut just
+// where some row starts or stops, and no binding one carries on.
 pub spec fn Scheme.is_common_to(self, sources: [Source]) -> Bool {
   all = brackets_of(sources)
-  asked = asked_brackets_of(sources)
-  @spans(all) and (every bracket in asked { @can_hold(bracket) }) and every boundary: Int {
-    @has_boundary(boundary) == (is_an_end(boundary, all) and not is_straddled(boundary, asked))
+  binding = binding_brackets_of(sources)
+  @spans(all) and (every bracket in binding { @can_hold(bracket) }) and every boundary: Int {
+    @has_boundary(boundary) == (is_an_end(boundary, all) and not is_straddled(boundary, binding))
   }
 }
 

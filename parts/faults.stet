@@ -1,4 +1,4 @@
-// What a list of faults promises to someone who mends their table from it.
+// What a list of faults promises to someone who mends their brackets from it.
 
 part of brackets
 
@@ -37,7 +37,7 @@ pub spec fn Fault.is_real(self, brackets: [Bracket]) -> Bool {
 
 // No bracket holds the number, although there are brackets on both sides of it.
 spec fn is_missing(number: Int, brackets: [Bracket]) -> Bool {
-  not is_covered(number, brackets)
+  not is_in_a_bracket(number, brackets)
     and (any below in brackets { below.last < number })
     and any above in brackets { above.first > number }
 }

@@ -46,7 +46,7 @@ pub fn Scheme.new(brackets: [Bracket]) -> Scheme fails BadScheme {
 
 // Returns the bracket that all of the scheme's brackets make up together.
 pub fn Scheme.span(self) -> Bracket {
-  claim every number: Int { result.has(number) == is_covered(number, @brackets) }
+  claim every number: Int { result.has(number) == is_in_a_bracket(number, @brackets) }
 
   Bracket { first: @brackets[0].first, last: @brackets[@brackets.size - 1].last }
 }
@@ -85,7 +85,7 @@ fn find_faults(sorted: [Bracket]) -> List<Fault> {
     // Every number so far that's missing has been listed.
     invariant every number: Int {
       if sorted[0].first <= number <= highest.last {
-        is_covered(number, sorted) or has_gap_at(faults, number)
+        is_in_a_bracket(number, sorted) or has_gap_at(faults, number)
       }
     }
 
@@ -136,7 +136,7 @@ spec fn has_no_gap(brackets: [Bracket]) -> Bool {
   }
 }
 
-pub spec fn is_covered(number: Int, brackets: [Bracket]) -> Bool {
+pub spec fn is_in_a_bracket(number: Int, brackets: [Bracket]) -> Bool {
   any bracket in brackets { bracket.has(number) }
 }
 

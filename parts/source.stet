@@ -1,4 +1,4 @@
-// One source's table of counts, and how it's recoded into other brackets.
+// One source's counts, and how they're recoded into other brackets.
 
 part of brackets
 

@@ -13,7 +13,7 @@ pub proof fn shared_boundaries_match_the_common_brackets(sources: [Source]) {
 
   // If no row is wholly outside its source's covered range, the common brackets only have another
   // boundary where some source doesn't reach.
-  claim if are_all_asked(sources) {
+  claim if are_all_binding(sources) {
     every boundary: Int {
       if common.has_boundary(boundary) and every scheme in schemes { scheme.reaches(boundary) } {
         shared.has(boundary)
@@ -21,20 +21,20 @@ pub proof fn shared_boundaries_match_the_common_brackets(sources: [Source]) {
     }
   }
 
-  // So if the sources all cover the same range, there's no other.
-  claim if are_all_asked(sources)
+  // So if the sources all reach equally far, there's no other.
+  claim if are_all_binding(sources)
       and every scheme in schemes { scheme.span() == schemes[0].span() } {
     common.boundaries() == shared
   }
 
-  asked_brackets_are_given(sources)
+  binding_brackets_are_given(sources)
   prove every boundary: Int {
     if shared.has(boundary) { common.has_boundary(boundary) }
   } by {
     shared_boundary_is_clean(sources, schemes, boundary)
   }
 
-  if are_all_asked(sources) {
+  if are_all_binding(sources) {
     common_scheme_is_finest(common, sources)
     prove every boundary: Int {
       if common.has_boundary(boundary) and every scheme in schemes { scheme.reaches(boundary) } {
@@ -45,7 +45,7 @@ pub proof fn shared_boundaries_match_the_common_brackets(sources: [Source]) {
     }
   }
 
-  if are_all_asked(sources) and every scheme in schemes { scheme.span() == schemes[0].span() } {
+  if are_all_binding(sources) and every scheme in schemes { scheme.span() == schemes[0].span() } {
     prove every boundary: Int {
       if common.has_boundary(boundary) { shared.has(boundary) }
     } by {

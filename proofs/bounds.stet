@@ -52,12 +52,12 @@ pub proof fn bounds_are_tight(source: Source, bracket: Bracket) {
 
 pub proof fn pooled_bounds_are_tight(sources: [Source], bracket: Bracket) {
   claim if pooled_bounds(sources, bracket) returns bounds {
-    bounds.is_tight_for(rows_of(sources), bracket)
+    bounds.is_tight_for(cut_rows_of(sources), bracket)
   }
 
   sums_can_be_pooled(sources, bracket)
   if pooled_bounds(sources, bracket) returns bounds {
-    sums_are_tight(bounds, rows_of(sources), bracket)
+    sums_are_tight(bounds, cut_rows_of(sources), bracket)
   }
 }
 
@@ -69,13 +69,15 @@ pub proof fn exact_means_known(bounds: Bounds, rows: [Row], bracket: Bracket) {
   }
 }
 
-pub spec fn rows_of(sources: [Source]) -> [Row] { sources.flat_map(source => source.cut_rows()) }
+pub spec fn cut_rows_of(sources: [Source]) -> [Row] {
+  sources.flat_map(source => source.cut_rows())
+}
 
 proof fn sums_can_be_pooled(sources: [Source], bracket: Bracket) {
-  claim every row in rows_of(sources) { row.count >= 0 }
-  claim count_within(rows_of(sources), bracket)
+  claim every row in cut_rows_of(sources) { row.count >= 0 }
+  claim count_within(cut_rows_of(sources), bracket)
     == sources.sum(source => count_within(source.cut_rows(), bracket))
-  claim count_overlapping(rows_of(sources), bracket)
+  claim count_overlapping(cut_rows_of(sources), bracket)
     == sources.sum(source => count_overlapping(source.cut_rows(), bracket))
 }
 
@@ -99,13 +101,13 @@ proof fn sums_are_tight(bounds: Bounds, rows: [Row], bracket: Bracket) {
 spec fn truth_with(rows: [Row], bracket: Bracket, count: Int) -> Truth {
   last = rows.last() else return Truth { numbers: [] }
   others = rows[..rows.size - 1]
-  inside = share_of(last, others, bracket, count)
+  inside = records_inside(last, others, bracket, count)
   Truth {
     numbers: truth_with(others, bracket, count - inside).numbers + [fill(last, bracket, inside)],
   }
 }
 
-spec fn share_of(row: Row, others: [Row], bracket: Bracket, count: Int) -> Int {
+spec fn records_inside(row: Row, others: [Row], bracket: Bracket, count: Int) -> Int {
   if bracket.overlaps(row.bracket) {
     min(row.count, count - count_within(others, bracket))
   } else {
@@ -137,7 +139,7 @@ proof fn count_is_reached(rows: [Row], bracket: Bracket, count: Int) {
 
   if rows.last() is some(last) {
     spec others = rows[..rows.size - 1]
-    spec inside = share_of(last, others, bracket, count)
+    spec inside = records_inside(last, others, bracket, count)
     count_is_reached(others, bracket, count - inside)
     row_is_filled(last, bracket, inside)
   }

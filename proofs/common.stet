@@ -9,7 +9,7 @@ pub spec fn is_clean_cut(boundary: Int, brackets: [Bracket]) -> Bool {
     and every bracket in brackets { not bracket.straddles(boundary) }
 }
 
-// So a range that none of the brackets covers is never cut.
+// So a range that none of the brackets holds is never cut.
 pub proof fn finest_scheme_has_just_the_clean_cuts(scheme: Scheme, brackets: [Bracket]) {
   require scheme.is_finest_for(brackets)
   claim every boundary: Int {
@@ -29,7 +29,7 @@ pub proof fn finest_scheme_is_unique(a: Scheme, for_a: [Bracket], b: Scheme, for
 }
 
 // None of the rows is wholly outside its source's covered range, as with sources made from rows.
-pub spec fn are_all_asked(sources: [Source]) -> Bool {
+pub spec fn are_all_binding(sources: [Source]) -> Bool {
   every source in sources {
     every row in source.rows { source.covered.overlaps(row.bracket) }
   }
@@ -37,17 +37,17 @@ pub spec fn are_all_asked(sources: [Source]) -> Bool {
 
 // For such sources, `harmonize` and `Scheme.finest_for` agree.
 pub proof fn common_scheme_is_finest(scheme: Scheme, sources: [Source]) {
-  require scheme.is_common_to(sources) and are_all_asked(sources)
+  require scheme.is_common_to(sources) and are_all_binding(sources)
   claim scheme.is_finest_for(brackets_of(sources))
 
-  asked_brackets_are_given(sources)
+  binding_brackets_are_given(sources)
   clean_cuts_make_a_scheme_finest(scheme, brackets_of(sources))
 }
 
-proof fn asked_brackets_are_given(sources: [Source]) {
-  claim every bracket in asked_brackets_of(sources) { brackets_of(sources).has(bracket) }
-  claim if are_all_asked(sources) {
-    every bracket in brackets_of(sources) { asked_brackets_of(sources).has(bracket) }
+proof fn binding_brackets_are_given(sources: [Source]) {
+  claim every bracket in binding_brackets_of(sources) { brackets_of(sources).has(bracket) }
+  claim if are_all_binding(sources) {
+    every bracket in brackets_of(sources) { binding_brackets_of(sources).has(bracket) }
   }
 }
 
@@ -94,7 +94,7 @@ proof fn nothing_is_met(common: Bracket, cut: Int, number: Int, brackets: [Brack
 // The common brackets don't depend on the counts, or on which source has which bracket.
 pub proof fn only_the_brackets_matter(a: [Source], b: [Source]) {
   require a.size > 0 and b.size > 0 and has_same_brackets(brackets_of(a), brackets_of(b))
-  require has_same_brackets(asked_brackets_of(a), asked_brackets_of(b))
+  require has_same_brackets(binding_brackets_of(a), binding_brackets_of(b))
   claim harmonize(a).scheme == harmonize(b).scheme
 
   boundaries_settle_a_scheme(harmonize(a).scheme, harmonize(b).scheme)
@@ -149,11 +149,11 @@ proof fn same_first_brackets(a: Scheme, b: Scheme, count: Int) {
 }
 
 // The marks start just where the brackets have boundaries up to `top`, and those that hold more
-// than one number are the brackets that were asked about.
-spec fn are_marks_of(marks: [Bracket], all: [Bracket], asked: [Bracket], top: Int) -> Bool {
-  (every bracket in asked { marks.has(bracket) })
+// than one number are the binding brackets.
+spec fn are_marks_of(marks: [Bracket], all: [Bracket], binding: [Bracket], top: Int) -> Bool {
+  (every bracket in binding { marks.has(bracket) })
     and (every mark in marks {
-      mark.last <= top and (asked.has(mark) or mark.first == mark.last)
+      mark.last <= top and (binding.has(mark) or mark.first == mark.last)
     })
     and (every mark in marks { starts_at_an_end(mark, all) })
     and (every bracket in all {
@@ -182,18 +182,18 @@ proof fn marks_give_the_common_scheme(
   sources: [Source],
   top: Int,
 ) {
-  require are_marks_of(marks, brackets_of(sources), asked_brackets_of(sources), top)
+  require are_marks_of(marks, brackets_of(sources), binding_brackets_of(sources), top)
   require any bracket in brackets_of(sources) { bracket.last == top }
   require scheme.span().last == top and is_cut_at_starts(scheme.brackets, marks)
   claim scheme.is_common_to(sources)
 }
 
-// A row that has records was asked about, so the common brackets hold it.
+// A row that has records is binding, so the common brackets hold it.
 proof fn common_scheme_fits(scheme: Scheme, sources: [Source], source: Source) {
   require scheme.is_common_to(sources) and sources.has(source)
   claim every row in source.rows { row.count == 0 or scheme.can_hold(row.bracket) }
 
-  prove every bracket in source.asked_brackets() { asked_brackets_of(sources).has(bracket) }
+  prove every bracket in source.binding_brackets() { binding_brackets_of(sources).has(bracket) }
 }
 
 spec fn Source.is_at_most(self, top: Int) -> Bool {

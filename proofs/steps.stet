@@ -15,7 +15,7 @@ pub proof fn steps_give_the_same_brackets(
   claim harmonize(in_steps).scheme == harmonize(at_once).scheme
 
   spec earlier = harmonize(first)
-  rows_are_asked(first)
+  rows_are_binding(first)
   common_scheme_is_finest(earlier.scheme, first)
   results_can_stand_in(first, earlier.sources, earlier.scheme)
   later_schemes_agree(
@@ -28,9 +28,9 @@ pub proof fn steps_give_the_same_brackets(
   )
 }
 
-proof fn rows_are_asked(sources: [Source]) {
+proof fn rows_are_binding(sources: [Source]) {
   require every source in sources { source.covers_just_its_rows() }
-  claim are_all_asked(sources)
+  claim are_all_binding(sources)
 
   prove every source in sources {
     every row in source.rows { source.covers(row.bracket.first) }
@@ -39,7 +39,7 @@ proof fn rows_are_asked(sources: [Source]) {
 
 proof fn brackets_add_up(a: [Source], b: [Source]) {
   claim brackets_of(a + b) == brackets_of(a) + brackets_of(b)
-  claim asked_brackets_of(a + b) == asked_brackets_of(a) + asked_brackets_of(b)
+  claim binding_brackets_of(a + b) == binding_brackets_of(a) + binding_brackets_of(b)
 }
 
 // The results reach as far as the originals, keep out the same boundaries, and offer all the
@@ -48,11 +48,11 @@ spec fn can_stand_in(results: [Source], originals: [Source], scheme: Scheme) -> 
   scheme.spans(brackets_of(results))
     and scheme.spans(brackets_of(originals))
     and (every boundary: Int {
-      is_straddled(boundary, asked_brackets_of(results))
-        == is_straddled(boundary, asked_brackets_of(originals))
+      is_straddled(boundary, binding_brackets_of(results))
+        == is_straddled(boundary, binding_brackets_of(originals))
     })
     and every boundary: Int {
-      is_straddled(boundary, asked_brackets_of(originals))
+      is_straddled(boundary, binding_brackets_of(originals))
         or is_an_end(boundary, brackets_of(results)) == is_an_end(boundary, brackets_of(originals))
     }
 }
@@ -67,11 +67,11 @@ proof fn results_can_stand_in(originals: [Source], results: [Source], scheme: Sc
   require scheme.is_common_to(originals) and scheme.is_finest_for(brackets_of(originals))
   claim can_stand_in(results, originals, scheme)
 
-  rows_are_asked(originals)
-  asked_brackets_are_given(originals)
+  rows_are_binding(originals)
+  binding_brackets_are_given(originals)
   results_have_the_common_brackets(results, scheme)
-  asked_means_used(originals, results, scheme)
-  used_brackets_straddle_the_same(scheme, brackets_of(originals), asked_brackets_of(results))
+  binding_means_used(originals, results, scheme)
+  used_brackets_straddle_the_same(scheme, brackets_of(originals), binding_brackets_of(results))
   prove every boundary: Int {
     is_an_end(boundary, brackets_of(results)) == scheme.has_boundary(boundary)
   }
@@ -85,42 +85,42 @@ proof fn results_have_the_common_brackets(results: [Source], scheme: Scheme) {
   prove results[0].rows.map(row => row.bracket) == scheme.brackets
 }
 
-// A common bracket was asked about just if some original row is in it.
-proof fn asked_means_used(originals: [Source], results: [Source], scheme: Scheme) {
+// A common bracket is binding just if some original row is in it.
+proof fn binding_means_used(originals: [Source], results: [Source], scheme: Scheme) {
   require results.size == originals.size
   require every source in originals { source.covers_just_its_rows() }
   require every i, source in originals {
     results[i].has_brackets_of(scheme) and results[i].covered == source.covered
   }
 
-  claim every common in asked_brackets_of(results) {
+  claim every common in binding_brackets_of(results) {
     scheme.brackets.has(common) and not is_unused(common, brackets_of(originals))
   }
 
   claim every common in scheme.brackets {
-    is_unused(common, brackets_of(originals)) or asked_brackets_of(results).has(common)
+    is_unused(common, brackets_of(originals)) or binding_brackets_of(results).has(common)
   }
 
   if originals.size > 0 {
     spec size = originals.size - 1
-    asked_means_used(originals[..size], results[..size], scheme)
-    one_result_is_asked_where_used(originals[size], results[size], scheme)
+    binding_means_used(originals[..size], results[..size], scheme)
+    one_result_binds_where_used(originals[size], results[size], scheme)
     prove brackets_of(originals)
       == brackets_of(originals[..size]) + originals[size].rows.map(row => row.bracket)
   }
 }
 
-proof fn one_result_is_asked_where_used(original: Source, recoded: Source, scheme: Scheme) {
+proof fn one_result_binds_where_used(original: Source, recoded: Source, scheme: Scheme) {
   require original.covers_just_its_rows()
   require recoded.has_brackets_of(scheme) and recoded.covered == original.covered
 
   spec brackets = original.rows.map(row => row.bracket)
-  claim every common in recoded.asked_brackets() {
+  claim every common in recoded.binding_brackets() {
     scheme.brackets.has(common) and not is_unused(common, brackets)
   }
 
   claim every common in scheme.brackets {
-    is_unused(common, brackets) or recoded.asked_brackets().has(common)
+    is_unused(common, brackets) or recoded.binding_brackets().has(common)
   }
 
   prove recoded.rows.map(row => row.bracket) == scheme.brackets

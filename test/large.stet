@@ -1,4 +1,4 @@
-// Runs every call on far more data than real tables have, so that quadratic work would show.
+// Runs every call on far more data than real sources have, so that quadratic work would show.
 import brackets { Bracket, Row, Scheme, Source, harmonize, pooled_bounds, shared_boundaries }
 import ./verify { WrongAnswer, verify }
 

@@ -1,5 +1,5 @@
 import brackets { Bracket, Scheme, Source, harmonize, shared_boundaries }
-import ./helpers { Layout, Ruler, Shape, Table, between, row }
+import ./helpers { Layout, Ruler, Sample, Shape, between, row }
 
 test "the spec's two sources share the boundaries at 18 and 35" {
   a = Scheme.new([between(18, 24), between(25, 34)])
@@ -38,12 +38,12 @@ test "the common brackets have other boundaries where some source doesn't reach"
 
 test "sources that cover one range are cut at just their shared boundaries" (
   span: Shape,
-  a: Table,
-  b: Table,
-  c: Table?,
+  a: Sample,
+  b: Sample,
+  c: Sample?,
 ) {
   ruler = each(Ruler.all)
-  var samples: List<Table> = [a, b]
+  var samples: List<Sample> = [a, b]
   if c is some(sample) { samples.push(sample) }
   for edit sample in samples { sample.layout.span = span }
 

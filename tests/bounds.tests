@@ -1,5 +1,5 @@
 import brackets { BadCount, Bounds, Bracket, Row, Source, pooled_bounds }
-import ./helpers { Ruler, Shape, Table, between, census, open_row, row, wide_survey }
+import ./helpers { Ruler, Sample, Shape, between, census, open_row, row, wide_survey }
 
 fn adults() -> Source {
   Source.new([row(18, 24, 40), row(25, 34, 60), open_row(35, 7)])
@@ -63,7 +63,7 @@ fn counts_in(bounds: Bounds) -> List<Int> {
   List.filled_by(bounds.most - bounds.least + 1, i => bounds.least + i)
 }
 
-test "the bounds take in every possible count, and no other" (a: Table, b: Table, shape: Shape) {
+test "the bounds take in every possible count, and no other" (a: Sample, b: Sample, shape: Shape) {
   ruler = each(Ruler.all)
   first = ruler.source(a)
   second = ruler.source(b)

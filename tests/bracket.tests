@@ -44,7 +44,7 @@ test "a bracket can be a map's key" {
   expect labels.get(Bracket.at_least(65)) == "retired"
 }
 
-test "a bracket prints as a table would label it" {
+test "a bracket prints as a person would label it" {
   expect "{Bracket.between(-5, 24)}" == "-5 to 24"
   expect "{Bracket.exactly(7)}" == "7"
   expect "{Bracket.at_least(65)}" == "65 and over"

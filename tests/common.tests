@@ -1,6 +1,6 @@
 import brackets { BadScheme, Bracket, Scheme, Source, harmonize }
 import ./helpers {
-  Ruler, Shape, Table, between, counts_of, open_row, printed_cells, row, survey, wide_survey,
+  Ruler, Sample, Shape, between, counts_of, open_row, printed_cells, row, survey, wide_survey,
 }
 import ./history { History }
 
@@ -102,16 +102,16 @@ test "there has to be something to harmonize" {
   expect Scheme.finest_for([]) fails BadScheme { faults: [:no_brackets] }
 }
 
-test "one source is left as it is" (sample: Table) {
+test "one source is left as it is" (sample: Sample) {
   ruler = each(Ruler.all)
   expect harmonize([ruler.source(sample)]).sources == [ruler.source(sample)]
 }
 
-// The scheme is cut wherever one of the given brackets ends, and none that was asked carries on.
-fn expect_finest(ruler: Ruler, scheme: Scheme, given: [Bracket], asked: [Bracket]) {
+// The scheme is cut wherever one of the given brackets ends, and no binding one carries on.
+fn expect_finest(ruler: Ruler, scheme: Scheme, given: [Bracket], binding: [Bracket]) {
   for n in ruler.cuts() {
     is_edge = given.any(bracket => bracket.has(n - 1) != bracket.has(n))
-    is_straddled = asked.any(bracket => bracket.has(n - 1) and bracket.has(n))
+    is_straddled = binding.any(bracket => bracket.has(n - 1) and bracket.has(n))
     is_cut = scheme.brackets.any(bracket => bracket.has(n - 1) != bracket.has(n))
     expect is_cut == (is_edge and not is_straddled)
   }
@@ -128,7 +128,7 @@ test "the finest scheme for raw records matches the model" (first: Shape, rest: 
   expect Scheme.finest_for(records.reversed() + records) == Scheme.finest_for(records)
 }
 
-test "the common brackets and counts match the model" (a: Table, b: Table, c: Table?) {
+test "the common brackets and counts match the model" (a: Sample, b: Sample, c: Sample?) {
   ruler = each(Ruler.all)
   var sources: List<Source> = [ruler.source(a), ruler.source(b)]
   if c is some(sample) { sources.push(ruler.source(sample)) }
@@ -146,7 +146,12 @@ test "the common brackets and counts match the model" (a: Table, b: Table, c: Ta
   }
 }
 
-test "harmonizing in steps gives what a single call does" (a: Table, b: Table, c: Table, d: Table) {
+test "harmonizing in steps gives what a single call does" (
+  a: Sample,
+  b: Sample,
+  c: Sample,
+  d: Sample,
+) {
   ruler = each(Ruler.all)
   sources = [a, b, c, d].map(sample => ruler.source(sample))
   at = each(1..=sources.size)
@@ -157,16 +162,19 @@ test "harmonizing in steps gives what a single call does" (a: Table, b: Table, c
   expect so_far == harmonize(sources)
 }
 
-test "only a row that was asked about keeps a boundary out" (a: History, b: History) {
+test "only a row that overlaps its source's covered range keeps a boundary out" (
+  a: History,
+  b: History,
+) {
   ruler = each(Ruler.all)
   both = [each(a.stages_on(ruler)), each(b.stages_on(ruler))]
   sources = both.map(derived => derived.source)
   given = sources.flat_map(source => source.scheme().brackets)
-  asked = both.flat_map(derived => derived.source.scheme().brackets.filter(bracket => {
+  binding = both.flat_map(derived => derived.source.scheme().brackets.filter(bracket => {
     ruler.members(bracket).any(number => derived.was_asked(number))
   }))
 
   all = harmonize(sources)
-  expect_finest(ruler, all.scheme, given, asked)
+  expect_finest(ruler, all.scheme, given, binding)
   expect all.sources == sources.map(source => source.recode(all.scheme))
 }

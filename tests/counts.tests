@@ -2,17 +2,17 @@
 import brackets { BadCount, Bounds, Bracket, Row, Source, harmonize, pooled_bounds }
 import ./helpers { Layout, Ruler, Shape, SmallCount, counts_of, row }
 
-// A large count is a share of the room that the earlier rows have left in an Int, so that a total
+// A large count takes some of the room that the earlier rows have left in an Int, so that a total
 // often lands on the limit, or just short of it.
-type Share = few(SmallCount) | half | all_but(SmallCount)
+type LargeCount = few(SmallCount) | half | all_but(SmallCount)
 
-// Describes a sound source, as a Table does.
-data LargeTable { layout: Layout, shares: [Share; 9] }
+// Describes a sound source, as a Sample does.
+data LargeSample { layout: Layout, counts: [LargeCount; 9] }
 
-fn large_source(ruler: Ruler, sample: LargeTable) -> Source {
+fn large_source(ruler: Ruler, sample: LargeSample) -> Source {
   var rows = List<Row>(), room = Int.max_value()
   for at, bracket in ruler.scheme(sample.layout).brackets {
-    count = match sample.shares[at] {
+    count = match sample.counts[at] {
       :few(few) => min(few, room)
       :half => room / 2
       :all_but(few) => max(room - few, 0)
@@ -54,7 +54,7 @@ test "counts are accepted exactly when none is negative and their total fits" {
   }
 }
 
-test "large counts are recoded or refused as the model says" (sample: LargeTable, layout: Layout) {
+test "large counts are recoded or refused as the model says" (sample: LargeSample, layout: Layout) {
   ruler = each(Ruler.all)
   source = large_source(ruler, sample)
   scheme = ruler.scheme(layout)
@@ -67,7 +67,7 @@ test "large counts are recoded or refused as the model says" (sample: LargeTable
   }
 }
 
-test "harmonizing keeps each large total" (a: LargeTable, b: LargeTable) {
+test "harmonizing keeps each large total" (a: LargeSample, b: LargeSample) {
   ruler = each(Ruler.all)
   sources: List<Source> = [large_source(ruler, a), large_source(ruler, b)]
   common = harmonize(sources)
@@ -80,7 +80,7 @@ test "harmonizing keeps each large total" (a: LargeTable, b: LargeTable) {
   }
 }
 
-test "bounds on large counts match the model" (a: LargeTable, b: LargeTable, shape: Shape) {
+test "bounds on large counts match the model" (a: LargeSample, b: LargeSample, shape: Shape) {
   ruler = each(Ruler.all)
   first = large_source(ruler, a)
   second = large_source(ruler, b)

@@ -1,7 +1,7 @@
 import brackets { Bracket, Scheme, Source, common_range, harmonize }
 import ./helpers {
-  Ruler, Table, between, cell_counts, cell_shares, census, column_of, exactly, from_to,
-  is_all_covered, is_covered_by, north, only_in, open_row, row, survey, wide_survey,
+  Ruler, Sample, between, cell_counts, cell_shares, census, column_of, exactly, from_to,
+  has_row_for, is_all_covered, north, only_in, open_row, row, survey, wide_survey,
 }
 import ./history { History }
 
@@ -68,11 +68,11 @@ test "there's no common range without a shared number, or without a source" {
   expect common_range([]) is none
 }
 
-test "the common range has just the numbers that every source has" (samples: List<Table>) {
+test "the common range has just the numbers that every source has" (samples: List<Sample>) {
   ruler = each(Ruler.all)
   sources = samples.map(sample => ruler.source(sample))
   shared_numbers = ruler.numbers()
-    .filter(number => sources.size > 0 and sources.all(source => is_covered_by(source, number)))
+    .filter(number => sources.size > 0 and sources.all(source => has_row_for(source, number)))
 
   expect (common_range(sources).map(range => ruler.members(range)) else []) == shared_numbers
 }

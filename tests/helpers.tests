@@ -1,7 +1,7 @@
 // Small brackets for generated tests, and a model that knows a bracket only as a set of numbers.
 import brackets { Bounds, Bracket, Column, MedianBounds, NamedSource, Row, Scheme, Source, compare }
 
-// Closed ends are drawn from so few marks that brackets often meet, overlap and repeat.
+// Closed ends are drawn from so few ticks of a ruler that brackets often meet, overlap and repeat.
 pub type End = Int where 0 <= it <= 7
 
 pub type Shape = closed(End, End) | open_above(End) | open_below(End) | open_both
@@ -29,7 +29,7 @@ pub fn Ruler.number_at(self, end: End) -> Int {
   }
 }
 
-// Every number within two of a mark. A bracket is cut at a mark or next to one, so it holds either
+// Every number within two of a tick. A bracket is cut at a tick or next to one, so it holds either
 // all of the numbers between two of these, or none.
 pub fn Ruler.numbers(self) -> List<Int> {
   var numbers = Set<Int>()
@@ -90,9 +90,9 @@ pub fn counts_of(source: Source) -> List<Int> { source.rows.map(each => each.cou
 pub type SmallCount = Int where 0 <= it <= 2
 
 // Describes a sound source. It has a count for each of the most brackets that a Layout can have.
-pub data Table { layout: Layout, counts: [SmallCount; 9] }
+pub data Sample { layout: Layout, counts: [SmallCount; 9] }
 
-pub fn Ruler.source(self, sample: Table) -> Source {
+pub fn Ruler.source(self, sample: Sample) -> Source {
   brackets = @scheme(sample.layout).brackets
   rows = List.filled_by(brackets.size, i => Row { bracket: brackets[i], count: sample.counts[i] })
   Source.new(rows) catch e { panic("a sound source was refused: {e}") }
@@ -124,8 +124,7 @@ pub fn exactly(count: Int) -> Bounds { Bounds { least: count, most: count } }
 
 pub fn from_to(least: Int, most: Int) -> Bounds { Bounds { least, most } }
 
-// Whether one of the source's rows has the number.
-pub fn is_covered_by(source: Source, number: Int) -> Bool {
+pub fn has_row_for(source: Source, number: Int) -> Bool {
   source.rows.any(each => each.bracket.has(number))
 }
 

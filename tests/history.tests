@@ -1,20 +1,20 @@
 // Puts a generated source through a chain of calls, and keeps track of what the original asked.
 import brackets { Bracket, Source, harmonize }
-import ./helpers { Layout, Ruler, Table }
+import ./helpers { Layout, Ruler, Sample }
 
 pub type Divisor = Int where 1 <= it <= 4
 
-pub type Step = recode(Layout) | harmonize(Table) | convert(Divisor)
+pub type Step = recode(Layout) | harmonize(Sample) | convert(Divisor)
 
-pub data History { sample: Table, steps: [Step?; 4] }
+pub data History { sample: Sample, steps: [Step?; 4] }
 
-// `asked` is the range of the original's rows, and `scale` of its units make one of this source's.
-pub data Derived { source: Source, asked: Bracket, scale: Int }
+// `original_span` is in the original's units, and `scale` of those make one of this source's.
+pub data Derived { source: Source, original_span: Bracket, scale: Int }
 
 // Returns the original, and what it is after each step that isn't refused.
 pub fn History.stages(self, ruler: Ruler) -> List<Derived> {
   original = ruler.source(@sample)
-  var latest = Derived { source: original, asked: original.scheme().span(), scale: 1 }
+  var latest = Derived { source: original, original_span: original.scheme().span(), scale: 1 }
   var stages: List<Derived> = [latest]
   for step in @steps.filter_map(each => each) {
     latest = latest.after(step, ruler) catch _ { continue }
@@ -47,8 +47,8 @@ fn Derived.after(self, step: Step, ruler: Ruler) -> Derived {
 // How many of the original's numbers in this unit were asked about. An open end has no limit.
 fn Derived.asked_in(self, unit: Int) -> i128 {
   var first = i128(unit) * @scale, last = first + @scale - 1
-  if @asked.low() is some(low) { first = max(first, low) }
-  if @asked.high() is some(high) { last = min(last, high) }
+  if @original_span.low() is some(low) { first = max(first, low) }
+  if @original_span.high() is some(high) { last = min(last, high) }
   max(last - first + 1, 0)
 }
 

@@ -1,6 +1,6 @@
 import brackets { Bracket, NamedSource, Scheme, Source, compare }
 import ./helpers {
-  Layout, Ruler, Table, between, census, counts_of, north, open_row, row, south, survey,
+  Layout, Ruler, Sample, between, census, counts_of, north, open_row, row, south, survey,
 }
 import ./history { History }
 
@@ -99,7 +99,7 @@ fn marked(figures: Str, bracket: Bracket, source: Source) -> Text {
   "{figures}, {between(low, high)} only"
 }
 
-test "each printed cell has its own figures and mark" (a: Table, b: Table, layout: Layout) {
+test "each printed cell has its own figures and mark" (a: Sample, b: Sample, layout: Layout) {
   ruler = each(Ruler.all)
   scheme = ruler.scheme(layout)
   sources = [a, b].map(sample => NamedSource { name: "Name", source: ruler.source(sample) })

@@ -27,7 +27,7 @@ test "a repeated bracket is an overlap" {
   expect faults_of([between(1, 5), between(1, 5)]) == [:overlap(between(1, 5), between(1, 5))]
 }
 
-test "there's no gap between two brackets that a wider one covers" {
+test "there's no gap between two brackets that a wider one holds" {
   wide = between(0, 99)
   expect faults_of([wide, between(10, 19), between(50, 59)])
     == [:overlap(wide, between(10, 19)), :overlap(wide, between(50, 59))]

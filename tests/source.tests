@@ -1,7 +1,7 @@
 import brackets {
   BadCount, BadScheme, Bracket, Misfit, RecordMisfit, Row, Scheme, Source, harmonize,
 }
-import ./helpers { Layout, Ruler, Table, between, counts_of, open_row, row }
+import ./helpers { Layout, Ruler, Sample, between, counts_of, open_row, row }
 
 test "rows are put in order, and keep their counts" {
   source = Source.new([row(25, 34, 60), row(18, 24, 40)])
@@ -68,7 +68,7 @@ test "records are tallied, and one that straddles a boundary is named" {
   }
 }
 
-test "recoding counts and tallying records both match the model" (sample: Table, layout: Layout) {
+test "recoding counts and tallying records both match the model" (sample: Sample, layout: Layout) {
   ruler = each(Ruler.all)
   source = ruler.source(sample)
   scheme = ruler.scheme(layout)

@@ -3,7 +3,7 @@ import brackets {
   harmonize,
 }
 import ./helpers {
-  Ruler, Table, between, census, column_of, counts_of, open_row, printed_cells, row,
+  Ruler, Sample, between, census, column_of, counts_of, open_row, printed_cells, row,
 }
 
 fn clinic() -> Source {
@@ -186,7 +186,7 @@ fn model_row(given: Row, divisor: Int) -> Row {
   row(low, high, given.count)
 }
 
-test "a conversion matches the model, and is refused just if its rows are" (sample: Table) {
+test "a conversion matches the model, and is refused just if its rows are" (sample: Sample) {
   source = each(Ruler.all).source(sample)
   divisor = each(1, 2, 3, 7, 1 << 62, Int.max_value())
   rows = source.rows.map(given => model_row(given, divisor))
