@@ -186,7 +186,7 @@ original covered, but not its rows, so its bounds may be wider than the original
 - When brackets are refused, each listed gap is real and runs from one bracket to the next, and each
   listed overlap is between two of the given brackets. They're in ascending order, with no gap
   twice. Every number that's missing or repeated is in one of them, and every bracket that overlaps
-  another is named, though not every such pair (parts/faults.stet).
+  another is named, though not every such pair (proofs/faults.stet).
 - When counts are refused, the row that's named is a given one with a negative count, or the total
   really is too large. A source with faults of both kinds is refused for just one kind.
 

@@ -5,8 +5,8 @@ pub module
 part parts/scheme, parts/faults, parts/records, parts/source, parts/common, parts/boundaries
 part parts/bounds, parts/coverage, parts/comparison, parts/share, parts/base, parts/median
 part parts/report, parts/units
-part proofs/common, proofs/boundaries, proofs/bounds, proofs/recoding, proofs/shares
-part proofs/median, proofs/comparison, proofs/units, proofs/steps
+part proofs/faults, proofs/common, proofs/boundaries, proofs/bounds, proofs/recoding
+part proofs/shares, proofs/median, proofs/comparison, proofs/units, proofs/steps
 
 import unicode
 
@@ -108,6 +108,10 @@ pub fn Bracket.high(self) -> Int? {
 
 pub fn Bracket.has(self, number: Int) -> Bool { @first <= number <= @last }
 
+// This is `has` for proofs. Their numbers, such as those in a `Truth`, needn't fit in an Int, and
+// ordinary code such as `has` can only be given one that does.
+spec fn is_in(number: Int, bracket: Bracket) -> Bool { bracket.first <= number <= bracket.last }
+
 // Whether every number of the other bracket is in this one.
 pub fn Bracket.contains(self, other: Bracket) -> Bool {
   claim result == every number: Int {
@@ -122,6 +126,12 @@ pub fn Bracket.overlaps(self, other: Bracket) -> Bool {
   claim result == any number: Int { @has(number) and other.has(number) }
 
   @first <= other.last and other.first <= @last
+}
+
+// Returns the numbers that are in both brackets, or none if there aren't any.
+fn Bracket.intersection(self, other: Bracket) -> Bracket? {
+  if not @overlaps(other) { return none }
+  Bracket { first: max(@first, other.first), last: min(@last, other.last) }
 }
 
 // Whether the bracket has numbers on both sides of a boundary. A boundary is named by the number
@@ -141,4 +151,13 @@ Bracket is Shown {
       (none, none) => "any number"
     }
   }
+}
+
+pub spec fn is_in_a_bracket(number: Int, brackets: [Bracket]) -> Bool {
+  any bracket in brackets { bracket.has(number) }
+}
+
+// None of the brackets has a number in the range.
+spec fn is_unused(range: Bracket, brackets: [Bracket]) -> Bool {
+  every bracket in brackets { not range.overlaps(bracket) }
 }

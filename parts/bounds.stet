@@ -73,6 +73,11 @@ pub fn pooled_bounds(sources: [Source], bracket: Bracket) -> Bounds fails BadCou
   Bounds { least, most }
 }
 
+// The number of records in the rows that lie wholly within a bracket.
+pub spec fn count_within(rows: [Row], bracket: Bracket) -> Int {
+  rows.sum(row => if bracket.contains(row.bracket) { row.count } else { 0 })
+}
+
 // The number of records in the rows that have some number in common with a bracket.
 pub spec fn count_overlapping(rows: [Row], bracket: Bracket) -> Int {
   rows.sum(row => if bracket.overlaps(row.bracket) { row.count } else { 0 })

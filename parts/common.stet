@@ -216,10 +216,6 @@ spec fn is_indivisible(common: Bracket, brackets: [Bracket]) -> Bool {
   }
 }
 
-spec fn is_unused(common: Bracket, brackets: [Bracket]) -> Bool {
-  every bracket in brackets { not common.overlaps(bracket) }
-}
-
 spec fn starts_at_an_end(common: Bracket, brackets: [Bracket]) -> Bool {
   any bracket in brackets {
     bracket.first == common.first or bracket.last + 1 == common.first

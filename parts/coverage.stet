@@ -57,12 +57,6 @@ fn Row.cut_to(self, covered: Bracket) -> Row {
   Row { ..self, bracket: @bracket.intersection(covered) else @bracket }
 }
 
-// Returns the numbers that are in both brackets, or none if there aren't any.
-fn Bracket.intersection(self, other: Bracket) -> Bracket? {
-  if not @overlaps(other) { return none }
-  Bracket { first: max(@first, other.first), last: min(@last, other.last) }
-}
-
 // The source asked about all of this unit, or some of it.
 pub spec fn Source.covers(self, number: Int) -> Bool { @covered.has(number) }
 

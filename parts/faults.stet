@@ -1,89 +1,90 @@
-// What a list of faults promises to someone who mends their brackets from it.
+// Finds the gaps and overlaps that keep a list of brackets from being a scheme.
 
 part of brackets
 
-// Each of the faults is real, and they're in ascending order. They take in every number that's
-// missing or repeated, and name every bracket that overlaps another, though not every such pair.
-pub spec fn are_faults_of(faults: [Fault], brackets: [Bracket]) -> Bool {
-  (every fault in faults { fault.is_real(brackets) })
-    and are_in_order(faults)
-    and faults.has(:no_brackets) == brackets.is_empty()
-    and (every number: Int {
-      if is_missing(number, brackets) { has_gap_at(faults, number) }
-    })
-    and (every number: Int {
-      if is_repeated(number, brackets) { has_overlap_at(faults, number) }
-    })
-    and every bracket in brackets {
-      if is_overlapped(bracket, brackets) { has_overlap_with(faults, bracket) }
-    }
-}
+pub type Fault =
+  | no_brackets
+  // These numbers lie between two of the brackets, and none of the brackets holds any of them.
+  | gap(Bracket)
+  | overlap(Bracket, Bracket)
 
-pub spec fn Fault.is_real(self, brackets: [Bracket]) -> Bool {
-  match self {
-    :no_brackets => brackets.is_empty()
-    // It runs all the way from one bracket to the next, so a row for just that range would mend it.
-    :gap(missing) => is_unused(missing, brackets)
-      and (any below in brackets { below.last + 1 == missing.first })
-      and any above in brackets { above.first == missing.last + 1 }
-    // A bracket only overlaps itself if it was given twice.
-    :overlap(earlier, later) => earlier.overlaps(later)
-      and earlier.first <= later.first
-      and brackets.has(earlier)
-      and brackets.has(later)
-      and (earlier != later or brackets.count_of(later) > 1)
-  }
-}
-
-// No bracket holds the number, although there are brackets on both sides of it.
-spec fn is_missing(number: Int, brackets: [Bracket]) -> Bool {
-  not is_in_a_bracket(number, brackets)
-    and (any below in brackets { below.last < number })
-    and any above in brackets { above.first > number }
-}
-
-spec fn is_repeated(number: Int, brackets: [Bracket]) -> Bool {
-  brackets.count(bracket => bracket.first <= number <= bracket.last) > 1
-}
-
-// It overlaps a different bracket, or it was given twice.
-spec fn is_overlapped(bracket: Bracket, brackets: [Bracket]) -> Bool {
-  brackets.count_of(bracket) > 1
-    or any other in brackets { other != bracket and other.overlaps(bracket) }
-}
-
-spec fn has_gap_at(faults: [Fault], number: Int) -> Bool {
-  any fault in faults { fault is :gap(missing) and missing.has(number) }
-}
-
-spec fn has_overlap_at(faults: [Fault], number: Int) -> Bool {
-  any fault in faults {
-    fault is :overlap(earlier, later) and earlier.has(number) and later.has(number)
-  }
-}
-
-spec fn has_overlap_with(faults: [Fault], bracket: Bracket) -> Bool {
-  any fault in faults {
-    fault is :overlap(earlier, later) and (earlier == bracket or later == bracket)
-  }
-}
-
-// Only overlaps can start at the same number, so no gap is listed twice.
-spec fn are_in_order(faults: [Fault]) -> Bool {
-  every i in 1..faults.size {
-    if faults[i - 1] is :overlap(_, _) and faults[i] is :overlap(_, _) {
-      faults[i - 1].position() <= faults[i].position()
-    } else {
-      faults[i - 1].position() < faults[i].position()
+Fault is Shown {
+  fn text(self) -> Text {
+    match self {
+      :no_brackets => "there are no brackets"
+      :gap(missing) => "no bracket covers {missing}"
+      :overlap(earlier, later) => "{earlier} overlaps {later}"
     }
   }
 }
 
-// The smallest number that's missing or repeated.
-spec fn Fault.position(self) -> Int {
-  match self {
-    :no_brackets => 0
-    :gap(missing) => missing.first
-    :overlap(_, later) => later.first
+// The faults are in ascending order. A bracket that overlaps several earlier ones is listed once,
+// with the one that reaches highest.
+pub data BadScheme { faults: List<Fault> }
+
+BadScheme is Shown {
+  fn text(self) -> Text { @faults.map(fault => "{fault}").join("; ") }
+}
+
+fn check_layout(sorted: [Bracket]) fails BadScheme {
+  proved require is_ascending(sorted)
+  claim succeeds == is_unbroken(sorted)
+  claim succeeds == is_sound(sorted)
+  claim if fails BadScheme { faults } { are_faults_of(faults, sorted) }
+
+  faults = find_faults(sorted)
+  if not faults.is_empty() { fail BadScheme { faults } }
+}
+
+fn find_faults(sorted: [Bracket]) -> List<Fault> {
+  proved require is_ascending(sorted)
+  claim result.is_empty() == is_unbroken(sorted)
+  claim are_faults_of(result, sorted)
+
+  if sorted.is_empty() { return [:no_brackets] }
+
+  // A wide bracket can reach past several later ones, so comparing neighbors would find false gaps.
+  var faults = List<Fault>(), highest = sorted[0]
+  for at in 1..sorted.size {
+    // No fault has been found exactly when the brackets so far follow on from each other.
+    invariant faults.is_empty() == is_unbroken(sorted[..at])
+
+    // While there's none, comparing with the highest is comparing with the neighbor.
+    invariant if faults.is_empty() { highest == sorted[at - 1] }
+
+    invariant sorted[..at].has(highest)
+    invariant every bracket in sorted[..at] { bracket.last <= highest.last }
+    invariant every fault in faults { fault.is_real(sorted) }
+    invariant every fault in faults { fault.position() <= sorted[at - 1].first }
+
+    // Every number so far that's missing has been listed.
+    invariant every number: Int {
+      if sorted[0].first <= number <= highest.last {
+        is_in_a_bracket(number, sorted) or has_gap_at(faults, number)
+      }
+    }
+
+    // So has every one that's repeated.
+    invariant every number: Int {
+      if is_repeated(number, sorted[..at]) { has_overlap_at(faults, number) }
+    }
+
+    // A bracket that hasn't been named overlaps none so far, and only the highest still could.
+    invariant every bracket in sorted[..at] {
+      has_overlap_with(faults, bracket)
+        or (not is_overlapped(bracket, sorted[..at])
+          and (bracket == highest or bracket.last < sorted[at - 1].first))
+    }
+
+    next = sorted[at]
+    if next.first <= highest.last {
+      faults.push(:overlap(highest, next))
+    } else if highest.last + 1 < next.first {
+      faults.push(:gap(Bracket { first: highest.last + 1, last: next.first - 1 }))
+    }
+
+    if next.last > highest.last { highest = next }
   }
+
+  faults
 }

@@ -155,8 +155,3 @@ pub spec fn Source.is_recoding(self, original: Source, scheme: Scheme) -> Bool {
     and @has_coverage_of(original)
     and every row in @rows { row.count == count_within(original.rows, row.bracket) }
 }
-
-// The number of records in the rows that lie wholly within a bracket.
-pub spec fn count_within(rows: [Row], bracket: Bracket) -> Int {
-  rows.sum(row => if bracket.contains(row.bracket) { row.count } else { 0 })
-}

@@ -20,8 +20,6 @@ spec fn could_fill(numbers: [Int], row: Row) -> Bool {
   numbers.size == row.count and every number in numbers { is_in(number, row.bracket) }
 }
 
-spec fn is_in(number: Int, bracket: Bracket) -> Bool { bracket.first <= number <= bracket.last }
-
 // The true count is within the bounds, and it could be either of them, or any count in between.
 pub spec fn Bounds.is_tight_for(self, rows: [Row], bracket: Bracket) -> Bool {
   (every truth: Truth {
