@@ -2,9 +2,9 @@
 
 pub module
 
-part parts/scheme, parts/faults, parts/records, parts/source, parts/common, parts/boundaries
-part parts/bounds, parts/coverage, parts/comparison, parts/share, parts/base, parts/median
-part parts/report, parts/units
+part parts/scheme, parts/faults, parts/records, parts/source, parts/covered_range, parts/common
+part parts/boundaries, parts/bounds, parts/coverage, parts/comparison, parts/share, parts/base
+part parts/median, parts/report, parts/units
 part proofs/faults, proofs/common, proofs/boundaries, proofs/bounds, proofs/recoding
 part proofs/shares, proofs/median, proofs/comparison, proofs/units, proofs/steps
 

@@ -14,7 +14,7 @@ type Base {
   claim @straddlers == @source.cut_rows().filter(row => row.bracket.is_partly_in(@range))
 
 fn Base.new(source: Source, range: Bracket) -> Base {
-  rows = source.rows.map(row => row.cut_to(source.covered))
+  rows = source.rows.map(row => source.covered.cut(row))
 
   // Only a user's release under `must not panic` needs this step.
   prove rows == source.cut_rows()

@@ -21,14 +21,8 @@ pub fn Source.bounds(self, bracket: Bracket) -> Bounds {
   claim result.most == count_overlapping(@cut_rows(), bracket)
   claim 0 <= result.least <= result.most <= @total
 
-  covered_part = @covered.intersection(bracket) else return Bounds { least: 0, most: 0 }
-
-  // A row may reach past the covered range, but its records don't. Opening the bracket there has
-  // the effect of cutting each row, at half the cost.
-  opened = Bracket {
-    first: if covered_part.first == @covered.first { Int.min_value() } else { covered_part.first },
-    last: if covered_part.last == @covered.last { Int.max_value() } else { covered_part.last },
-  }
+  covered_part = @covered.units.intersection(bracket) else return Bounds { least: 0, most: 0 }
+  opened = @covered.open_ends_of(covered_part)
 
   // Only the overlapping rows are visited, so bounding each bracket of a large scheme stays cheap.
   start = @rows.partition_point(row => row.bracket.last < covered_part.first)

@@ -85,7 +85,11 @@ fn Source.marks(self, top: Int) -> List<Bracket> {
   claim are_marks_of(result, @rows.map(row => row.bracket), @binding_brackets(), top)
 
   var marks = @rows.map(row => {
-    if @covered.overlaps(row.bracket) { row.bracket } else { Bracket.exactly(row.bracket.first) }
+    if @covered.units.overlaps(row.bracket) {
+      row.bracket
+    } else {
+      Bracket.exactly(row.bracket.first)
+    }
   })
 
   if @top() < top { marks.push(Bracket.exactly(@top() + 1)) }
@@ -229,7 +233,7 @@ pub spec fn brackets_of(sources: [Source]) -> [Bracket] {
 // A row is binding unless it's wholly outside the covered range. It could have records, so the
 // common brackets have to keep it in one piece.
 pub spec fn Source.binding_brackets(self) -> [Bracket] {
-  @rows.map(row => row.bracket).filter(bracket => @covered.overlaps(bracket))
+  @rows.map(row => row.bracket).filter(bracket => @covered.units.overlaps(bracket))
 }
 
 pub spec fn binding_brackets_of(sources: [Source]) -> [Bracket] {

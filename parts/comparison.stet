@@ -56,7 +56,7 @@ fn column_for(named: NamedSource, scheme: Scheme) -> Column {
   Column {
     name: named.name,
     coverage: named.source.coverage(base.range),
-    partial_units: named.source.partial_units_in(base.range),
+    partial_units: named.source.covered.partial_units_in(base.range),
     cells: scheme.brackets.map(bracket => cell_for(base, bracket)),
     base: base.bounds,
     total: named.source.total,
@@ -70,7 +70,7 @@ fn cell_for(base: Base, bracket: Bracket) -> Cell {
 
   proof bounds_are_tight(base.source, bracket)
   coverage = base.source.coverage(bracket)
-  partial_units = base.source.partial_units_in(bracket)
+  partial_units = base.source.covered.partial_units_in(bracket)
   if coverage is :not_covered {
     return Cell { bracket, coverage, partial_units, count: none, share: none }
   }

@@ -9,18 +9,13 @@ pub data Row { bracket: Bracket, count: Int }
 pub type Source {
   pub readonly rows: List<Row>,
   pub readonly total: Int,
-  // The range that was asked about. After recoding, the rows may reach further than this, or less
-  // far.
-  covered: Bracket,
-  // The ends of that range that were only partly asked about, which a conversion can leave.
-  partial_units: List<Int> = [],
+  // After recoding, the rows may reach further than this, or less far.
+  covered: CoveredRange,
 }
   claim is_unbroken(@rows.map(row => row.bracket))
   claim every row in @rows { row.count >= 0 }
   claim @total == @rows.sum(row => row.count)
-  claim every row in @rows { row.count == 0 or @covered.overlaps(row.bracket) }
-  claim every unit in @partial_units { @covered.low() == unit or @covered.high() == unit }
-  claim is_strictly_ascending(@partial_units)
+  claim every row in @rows { row.count == 0 or @covered.units.overlaps(row.bracket) }
 
 Source is Equal
 
@@ -52,7 +47,7 @@ pub fn Source.new(rows: [Row]) -> Source fails BadScheme | BadCount {
   brackets = sorted.map(row => row.bracket)
   proof order_is_irrelevant(brackets, rows.map(row => row.bracket))
   check_layout(brackets)
-  Source { rows: sorted, total, covered: Scheme { brackets }.span() }
+  Source { rows: sorted, total, covered: CoveredRange(Scheme { brackets }.span()) }
 }
 
 // Counts records into a scheme's brackets, given the bracket of each. Records can't say what was
@@ -81,7 +76,7 @@ pub fn Source.tally(scheme: Scheme, records: [Bracket]) -> Source fails RecordMi
     rows[at].count += 1
   }
 
-  Source { rows, total: records.size, covered: scheme.span() }
+  Source { rows, total: records.size, covered: CoveredRange(scheme.span()) }
 }
 
 // Returns the source's brackets without their counts.
@@ -110,7 +105,7 @@ pub fn Source.recode(self, scheme: Scheme) -> Source fails Misfit {
     }
   }
 
-  Source { rows, total: @total, covered: @covered, partial_units: @partial_units }
+  Source { rows, total: @total, covered: @covered }
 }
 
 fn empty_rows(scheme: Scheme) -> List<Row> {

@@ -34,12 +34,6 @@ pub fn Source.to_larger_unit(self, divisor: Int) -> Source fails BadConversion {
   }
 
   claim if succeeds { result.covered.is_conversion(@covered, divisor) }
-  claim if succeeds {
-    every unit: Int {
-      result.partial_units.has(unit) == @ends_partway_through(unit, divisor)
-    }
-  }
-
   claim if succeeds and divisor == 1 { result == self }
   claim if fails problem { problem.is_true_of(@rows, divisor) }
 
@@ -63,30 +57,7 @@ pub fn Source.to_larger_unit(self, divisor: Int) -> Source fails BadConversion {
     conversion_keeps_order(@rows[i].bracket, @rows[j].bracket, divisor)
   }
 
-  Source {
-    rows,
-    total: @total,
-    covered: @covered.to_larger_unit(divisor),
-    partial_units: @partial_units_after(divisor),
-  }
-}
-
-// A closed end's new unit is partial if the covered range starts or stops partway through it, or if
-// the end was partial already.
-fn Source.partial_units_after(self, divisor: Int) -> List<Int> {
-  proved require divisor >= 1
-  claim every unit: Int { result.has(unit) == @ends_partway_through(unit, divisor) }
-
-  var units = List<Int>()
-  if @covered.low() is some(low) and (low % divisor != 0 or @partial_units.has(low)) {
-    units.push(low.floor_div(divisor))
-  }
-
-  if @covered.high() is some(high) and ((high + 1) % divisor != 0 or @partial_units.has(high)) {
-    units.push_unique(high.floor_div(divisor))
-  }
-
-  units
+  Source { rows, total: @total, covered: @covered.to_larger_unit(divisor) }
 }
 
 fn Bracket.to_larger_unit(self, divisor: Int) -> Bracket {
@@ -110,17 +81,6 @@ pub spec fn Bracket.is_conversion(self, original: Bracket, divisor: Int) -> Bool
     and (@high() is none) == (original.high() is none)
     and (@low() is none or has_units(original.first, @first, divisor))
     and (@high() is none or has_units(original.last, @last, divisor))
-}
-
-// A closed end of the covered range is in this new unit, and is either partial or short of its
-// edge.
-pub spec fn Source.ends_partway_through(self, unit: Int, divisor: Int) -> Bool {
-  (@covered.low() is some(low)
-      and has_units(low, unit, divisor)
-      and (low > unit * divisor or @partial_units.has(low)))
-    or (@covered.high() is some(high)
-      and has_units(high, unit, divisor)
-      and (high + 1 < (unit + 1) * divisor or @partial_units.has(high)))
 }
 
 // The refusal gives this divisor, and the reason that it gives is so.

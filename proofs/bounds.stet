@@ -38,7 +38,7 @@ spec fn is_possible(count: Int, rows: [Row], bracket: Bracket) -> Bool {
 pub proof fn cut_rows_keep_records_in_range(source: Source, truth: Truth) {
   claim truth.explains(source.cut_rows())
     == (truth.explains(source.rows) and every numbers in truth.numbers {
-      every number in numbers { is_in(number, source.covered) }
+      every number in numbers { is_in(number, source.covered.units) }
     })
 }
 

@@ -31,7 +31,7 @@ pub proof fn finest_scheme_is_unique(a: Scheme, for_a: [Bracket], b: Scheme, for
 // None of the rows is wholly outside its source's covered range, as with sources made from rows.
 pub spec fn are_all_binding(sources: [Source]) -> Bool {
   every source in sources {
-    every row in source.rows { source.covered.overlaps(row.bracket) }
+    every row in source.rows { source.covered.units.overlaps(row.bracket) }
   }
 }
 

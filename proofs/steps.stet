@@ -125,7 +125,7 @@ proof fn one_result_binds_where_used(original: Source, recoded: Source, scheme: 
 
   prove recoded.rows.map(row => row.bracket) == scheme.brackets
   prove every common in scheme.brackets {
-    original.covered.overlaps(common) != is_unused(common, brackets)
+    original.covered.units.overlaps(common) != is_unused(common, brackets)
   }
 }
 

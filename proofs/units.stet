@@ -54,16 +54,16 @@ pub proof fn conversion_marks_only_for_cause(source: Source, divisor: Int, numbe
 
   if source.to_larger_unit(divisor) returns converted {
     spec unit = number.floor_div(divisor)
-    spec first = source.covered.first
-    spec last = source.covered.last
+    spec first = source.covered.units.first
+    spec last = source.covered.units.last
     spec nearest = min(max(number, first), last)
     if converted.covers(unit) {
       prove has_units(nearest, unit, divisor) and source.covers(nearest)
       prove converted.covers_all_of(unit)
-        or (source.covered.low() is not none
+        or (source.covered.units.low() is not none
           and has_units(first - 1, unit, divisor)
           and not source.covers_all_of(first - 1))
-        or (source.covered.high() is not none
+        or (source.covered.units.high() is not none
           and has_units(last + 1, unit, divisor)
           and not source.covers_all_of(last + 1))
         or (has_units(first, unit, divisor) and not source.covers_all_of(first))
