@@ -2,10 +2,10 @@
 
 pub module
 
-part parts/scheme, parts/faults, parts/records, parts/source, parts/covered_range, parts/common
-part parts/boundaries, parts/bounds, parts/coverage, parts/comparison, parts/share, parts/base
-part parts/median, parts/report, parts/units
-part proofs/faults, proofs/common, proofs/boundaries, proofs/bounds, proofs/recoding
+part parts/scheme, parts/faults, parts/records, parts/source, parts/covered_range, parts/finest
+part parts/common, parts/boundaries, parts/bounds, parts/coverage, parts/comparison, parts/share
+part parts/base, parts/median, parts/report, parts/units
+part proofs/faults, proofs/finest, proofs/common, proofs/boundaries, proofs/bounds, proofs/recoding
 part proofs/shares, proofs/median, proofs/comparison, proofs/units, proofs/steps
 
 import unicode

@@ -86,13 +86,14 @@ proof fn boundary_or_straddled(scheme: Scheme, boundary: Int) {
 proof fn shared_boundary_is_clean(sources: [Source], schemes: [Scheme], boundary: Int) {
   require sources.size > 0 and are_schemes_of(schemes, sources)
   require every scheme in schemes { scheme.has_boundary(boundary) }
-  claim is_clean_cut(boundary, brackets_of(sources))
+  claim is_clean_cut(boundary, brackets_of(sources), brackets_of(sources))
 
   schemes_have_the_same_brackets(sources, schemes)
 }
 
 proof fn clean_cut_is_shared(sources: [Source], schemes: [Scheme], boundary: Int) {
-  require are_schemes_of(schemes, sources) and is_clean_cut(boundary, brackets_of(sources))
+  require are_schemes_of(schemes, sources)
+    and is_clean_cut(boundary, brackets_of(sources), brackets_of(sources))
   require every scheme in schemes { scheme.reaches(boundary) }
   claim every scheme in schemes { scheme.has_boundary(boundary) }
 
@@ -102,7 +103,8 @@ proof fn clean_cut_is_shared(sources: [Source], schemes: [Scheme], boundary: Int
 }
 
 proof fn clean_cut_is_reached(sources: [Source], schemes: [Scheme], boundary: Int) {
-  require are_schemes_of(schemes, sources) and is_clean_cut(boundary, brackets_of(sources))
+  require are_schemes_of(schemes, sources)
+    and is_clean_cut(boundary, brackets_of(sources), brackets_of(sources))
   claim any scheme in schemes { scheme.reaches(boundary) }
 
   schemes_have_the_same_brackets(sources, schemes)

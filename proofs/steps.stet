@@ -45,8 +45,8 @@ proof fn brackets_add_up(a: [Source], b: [Source]) {
 // The results reach as far as the originals, keep out the same boundaries, and offer all the
 // others.
 spec fn can_stand_in(results: [Source], originals: [Source], scheme: Scheme) -> Bool {
-  scheme.spans(brackets_of(results))
-    and scheme.spans(brackets_of(originals))
+  scheme.span().spans(brackets_of(results))
+    and scheme.span().spans(brackets_of(originals))
     and (every boundary: Int {
       is_straddled(boundary, binding_brackets_of(results))
         == is_straddled(boundary, binding_brackets_of(originals))
@@ -80,7 +80,7 @@ proof fn results_can_stand_in(originals: [Source], results: [Source], scheme: Sc
 proof fn results_have_the_common_brackets(results: [Source], scheme: Scheme) {
   require results.size > 0 and every source in results { source.has_brackets_of(scheme) }
   claim has_same_brackets(brackets_of(results), scheme.brackets)
-  claim scheme.spans(brackets_of(results))
+  claim scheme.span().spans(brackets_of(results))
 
   prove results[0].rows.map(row => row.bracket) == scheme.brackets
 }
@@ -139,6 +139,8 @@ proof fn used_brackets_straddle_the_same(scheme: Scheme, brackets: [Bracket], us
   claim every boundary: Int {
     is_straddled(boundary, used) == is_straddled(boundary, brackets)
   }
+
+  finest_scheme_cannot_be_finer(scheme, brackets)
 }
 
 proof fn later_schemes_agree(
