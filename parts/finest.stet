@@ -30,7 +30,7 @@ pub fn Scheme.finest_for(brackets: [Bracket]) -> Scheme fails BadScheme {
 // Sweeps up from the lowest number. Binding brackets that overlap are merged, and each range that
 // they leave is filled with brackets that end at its stops.
 fn merge_overlaps(lowest: Int, binding: [Bracket], stops: [Int]) -> Scheme {
-  proved require is_ascending(binding) and stops.is_sorted()
+  proved require is_ascending(binding) and never_falls(stops)
   proved require every bracket in binding { lowest <= bracket.first }
   proved require binding.size > 0 or any stop in stops { lowest <= stop }
   claim is_swept(result.brackets, lowest, binding, stops)
@@ -40,8 +40,11 @@ fn merge_overlaps(lowest: Int, binding: [Bracket], stops: [Int]) -> Scheme {
   var merged = List<Bracket>(), passed = 0
   for at, next in binding {
     invariant is_swept(merged, lowest, binding, stops)
-    invariant 0 <= passed <= stops.size
+
+    // Nothing so far has been left out.
     invariant has_passed(merged, lowest, binding[..at], stops[..passed])
+
+    // The next binding bracket can only overlap the top one.
     invariant (at == 0) == merged.is_empty()
     invariant if merged.last() is some(top) {
       top.first <= binding[at - 1].first and is_reached(top.last, binding, stops)
@@ -54,7 +57,6 @@ fn merge_overlaps(lowest: Int, binding: [Bracket], stops: [Int]) -> Scheme {
 
     while passed < stops.size and stops[passed] < next.first {
       invariant is_swept(merged, lowest, binding, stops)
-      invariant 0 <= passed <= stops.size
       invariant has_passed(merged, lowest, binding[..at], stops[..passed])
       invariant reach(merged, lowest) < next.first
       decreases stops.size - passed

@@ -76,6 +76,13 @@ proof fn same_first_brackets(a: Scheme, b: Scheme, count: Int) {
   }
 }
 
+// This is `is_sorted` as a spec, which a `proved require` needs (see brackets.stet).
+spec fn never_falls(numbers: [Int]) -> Bool {
+  every j in 0..numbers.size {
+    every i in 0..j { numbers[i] <= numbers[j] }
+  }
+}
+
 // The highest number that the sweep has put in a bracket.
 spec fn reach(merged: [Bracket], lowest: Int) -> Int {
   if merged.last() is some(top) { top.last } else { lowest - 1 }

@@ -41,6 +41,7 @@ proof fn recoding_has_true_counts(recoded: Source, source: Source, scheme: Schem
       if truth.explains(source.rows) { truth.count_in(row.bracket) == row.count }
     }
   } by {
+    // No row with records straddles the new bracket, so its two bounds are the same.
     prove every own in source.rows {
       own.count == 0 or row.bracket.contains(own.bracket) == row.bracket.overlaps(own.bracket)
     }

@@ -81,8 +81,6 @@ proof fn results_have_the_common_brackets(results: [Source], scheme: Scheme) {
   require results.size > 0 and every source in results { source.has_brackets_of(scheme) }
   claim has_same_brackets(brackets_of(results), scheme.brackets)
   claim scheme.span().spans(brackets_of(results))
-
-  prove results[0].rows.map(row => row.bracket) == scheme.brackets
 }
 
 // A common bracket is binding just if some original row is in it.
