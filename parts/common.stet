@@ -67,7 +67,7 @@ fn Source.add_rows_to(self, edit binding: List<Bracket>, edit stops: List<Int>) 
   claim every row in @rows { @is_binding(row.bracket) or has_stops_of(stops, row.bracket) }
 
   for row in @rows {
-    if @is_binding(row.bracket) {
+    if @covered.units.overlaps(row.bracket) {
       binding.push(row.bracket)
     } else {
       if row.bracket.low() is some(low) and stops.last() != low - 1 { stops.push(low - 1) }
@@ -77,7 +77,7 @@ fn Source.add_rows_to(self, edit binding: List<Bracket>, edit stops: List<Int>) 
 }
 
 // A row is binding unless it's wholly outside the covered range, where it can't have records.
-fn Source.is_binding(self, bracket: Bracket) -> Bool { @covered.units.overlaps(bracket) }
+spec fn Source.is_binding(self, bracket: Bracket) -> Bool { @covered.units.overlaps(bracket) }
 
 pub spec fn brackets_of(sources: [Source]) -> [Bracket] {
   sources.flat_map(source => source.rows.map(row => row.bracket))

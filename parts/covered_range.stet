@@ -10,10 +10,10 @@ type CoveredRange {
   // Those that aren't partial, or none if they all are.
   whole_units: Bracket?,
 }
-  claim if @whole_units is some(whole) { @units.contains(whole) }
   // Only an end can be partial, and never an open one.
-  claim every unit: Int {
-    if @is_partial(unit) { unit == @units.first or unit == @units.last }
+  claim match @whole_units {
+    some(whole) => 0 <= whole.first - @units.first <= 1 and 0 <= @units.last - whole.last <= 1
+    none => @units.last - @units.first <= 1
   }
 
   claim not @is_partial(Int.min_value()) and not @is_partial(Int.max_value())
@@ -21,12 +21,6 @@ type CoveredRange {
 CoveredRange is Equal
 
 fn CoveredRange.new(units: Bracket) -> CoveredRange { CoveredRange { units, whole_units: units } }
-
-fn CoveredRange.is_whole(self, unit: Int) -> Bool {
-  @whole_units is some(whole) and whole.has(unit)
-}
-
-fn CoveredRange.is_partial(self, unit: Int) -> Bool { @units.has(unit) and not @is_whole(unit) }
 
 fn CoveredRange.partial_units_in(self, bracket: Bracket) -> List<Int> {
   claim is_strictly_ascending(result)
@@ -36,7 +30,8 @@ fn CoveredRange.partial_units_in(self, bracket: Bracket) -> List<Int> {
 
   var found = List<Int>()
   for end in [@units.first, @units.last] {
-    if bracket.has(end) and @is_partial(end) { found.push_unique(end) }
+    is_whole = @whole_units is some(whole) and whole.has(end)
+    if bracket.has(end) and not is_whole { found.push_unique(end) }
   }
 
   found
@@ -47,6 +42,8 @@ fn CoveredRange.to_larger_unit(self, divisor: Int) -> CoveredRange {
   proved require divisor >= 1
   claim result.is_conversion(self, divisor)
 
+  proof rounding_is_within_one_unit(@units.first, divisor)
+  proof rounding_is_within_one_unit(@units.last, divisor)
   CoveredRange {
     units: @units.to_larger_unit(divisor),
     whole_units: @whole_units?.filled_units(divisor),
@@ -75,6 +72,14 @@ fn CoveredRange.open_ends_of(self, covered_part: Bracket) -> Bracket {
     first: if covered_part.first == @units.first { Int.min_value() } else { covered_part.first },
     last: if covered_part.last == @units.last { Int.max_value() } else { covered_part.last },
   }
+}
+
+spec fn CoveredRange.is_whole(self, unit: Int) -> Bool {
+  @whole_units is some(whole) and whole.has(unit)
+}
+
+spec fn CoveredRange.is_partial(self, unit: Int) -> Bool {
+  @units.has(unit) and not @is_whole(unit)
 }
 
 spec fn CoveredRange.is_conversion(self, original: CoveredRange, divisor: Int) -> Bool {

@@ -80,3 +80,18 @@ proof fn conversion_keeps_order(lower: Bracket, upper: Bracket, divisor: Int) {
     lower.to_larger_unit(divisor).last + 1 == upper.to_larger_unit(divisor).first
   }
 }
+
+// A number is in just one new unit. However it or the next number is rounded, that gives this unit
+// or the next.
+proof fn rounding_is_within_one_unit(number: Int, divisor: Int) {
+  require 1 <= divisor <= Int.max_value() and Int.min_value() <= number <= Int.max_value()
+
+  spec unit = number.floor_div(divisor)
+  claim every other: Int { has_units(number, other, divisor) == (other == unit) }
+  claim number.ceil_div(divisor) == if number > unit * divisor { unit + 1 } else { unit }
+  claim if number < Int.max_value() {
+    (number + 1).ceil_div(divisor) == unit + 1
+      and (number + 1).floor_div(divisor)
+        == if number + 1 < (unit + 1) * divisor { unit } else { unit + 1 }
+  }
+}
