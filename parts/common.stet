@@ -49,7 +49,7 @@ fn common_scheme(sources: [Source]) -> Scheme {
     source.add_rows_to(edit binding, edit stops)
   }
 
-  binding.sort_by(bracket => bracket.first)
+  binding.sort_by_int(bracket => bracket.first)
   stops.sort()
   scheme = merge_overlaps(lowest, binding, stops)
   proof sweep_gives_the_finest_scheme(scheme, binding, stops, brackets_of(sources))
@@ -66,6 +66,7 @@ fn Source.add_rows_to(self, edit binding: List<Bracket>, edit stops: List<Int>) 
 
   claim every row in @rows { @is_binding(row.bracket) or has_stops_of(stops, row.bracket) }
 
+  binding.reserve(@rows.size)
   for row in @rows {
     if @covered.units.overlaps(row.bracket) {
       binding.push(row.bracket)

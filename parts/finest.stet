@@ -21,7 +21,8 @@ pub fn Scheme.finest_for(brackets: [Bracket]) -> Scheme fails BadScheme {
   }
 
   if brackets.is_empty() { fail BadScheme { faults: [:no_brackets] } }
-  sorted = brackets.sorted_by(bracket => bracket.first)
+  var sorted = copy brackets
+  sorted.sort_by_int(bracket => bracket.first)
   scheme = merge_overlaps(sorted[0].first, sorted, [])
   proof sweep_gives_the_finest_scheme(scheme, sorted, [], brackets)
   scheme
